@@ -1,0 +1,42 @@
+fn line_of(text: Str) -> Line { statements("test {text}")[0].line }
+
+test "comments, blank lines and a byte-order mark are skipped, and lines keep their numbers" {
+  found =
+    statements("\u{feff}# survey\r\n\r\nrecipe a # trout\r\n\twater 2 uL\r\n  # note\r\nblank")
+  expect found.map(each => (each.keyword, each.line.number)) == [(:recipe, 3), (:blank, 6)]
+  expect found[0].line.words == ["recipe", "a"]
+  expect found[0].body.map(line => line.words) == [["water", "2", "uL"]]
+}
+
+test "only a recipe has indented lines" {
+  expect statements(each("\n  water", "sample a\n  water")) fails Mistake {
+    line: 2,
+    message: "only a recipe's lines are indented",
+  }
+
+  expect statements("recipe a\nwater 2 uL") fails Mistake { line: 2, .. }
+}
+
+test "names are separated by commas" {
+  var line = line_of("Rhône,2027/03-a , b_1.2 with")
+  expect line.names() == ["Rhône", "2027/03-a", "b_1.2"]
+  expect line.end() fails Mistake { message: "expected the end of the line, but found 'with'", .. }
+
+  var wrong = line_of(each("a,", "a,,b", "a;b", "a\u{1b}", ""))
+  expect wrong.names() fails Mistake { .. }
+}
+
+test "a unit may follow its number directly" {
+  var line = line_of(each("2.5uL", "2.5 uL", "2.5\u{a0}µL", "0.0025mL"))
+  expect line.amount() == 2.5 and line.is_done()
+}
+
+test "a comma is never read as part of a number" {
+  var line = line_of(each("2,5 uL", "1,500 uL", "2", "0 uL", "-2 uL"))
+  expect line.amount() fails Mistake { line: 1, .. }
+}
+
+test "a count is checked against its range" {
+  var line = line_of(each("0", "9", "1.5", "x", "99999999999999999999", ""))
+  expect line.count("a number of rows", 1, 8) fails Mistake { .. }
+}
