@@ -1,0 +1,31 @@
+// What a recipe file asks for. Ingredients, samples and recipes are known by their positions in an
+// Experiment's lists.
+import ./equipment { Equipment }
+import ./volume { Amount, Volume }
+
+// The tube of an ingredient or a sample. If the file doesn't say what it `has`, the plan says how
+// much to put in it.
+pub data Stock { name: Text, has: Volume?, unusable: Volume }
+
+// How much of one ingredient goes in a well.
+pub data Dose { ingredient: Size, volume: Amount }
+
+// No two doses have the same ingredient.
+pub data Recipe { name: Text, line: Int, doses: List<Dose>, sample_volume: Amount }
+
+// What fills a recipe's place for a sample. A blank names the ingredient that stands in for one.
+pub type Subject = sample(Size) | blank(Size)
+
+// Asks for `repeats` wells of each subject with each recipe.
+pub data Request { subjects: List<Subject>, recipes: List<Size>, repeats: Int }
+
+pub data Experiment {
+  equipment: Equipment,
+  ingredients: List<Stock> = [],
+  samples: List<Stock> = [],
+  recipes: List<Recipe> = [],
+  requests: List<Request> = [],
+}
+
+// All that a well of this recipe holds.
+pub fn Recipe.total(self) -> Volume { @doses.sum(dose => dose.volume) + @sample_volume }

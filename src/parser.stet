@@ -1,0 +1,220 @@
+// Reads a recipe file as an Experiment. A name has to be declared above the lines that use it.
+import unicode
+import ./equipment
+import ./experiment { Dose, Experiment, Recipe, Request, Stock, Subject }
+import ./syntax { Line, Mistake }
+import ./volume { Amount, Volume }
+
+table Kind   | noun: Str {
+  ingredient | "an ingredient"
+  sample     | "a sample"
+  recipe     | "a recipe"
+}
+
+data Declaration { kind: Kind, index: Size, line: Int }
+
+// These would be mistaken for a word of the language, or for a label on the plate map.
+const reserved_names: List<Text> = ["all", "blank", "sample"]
+
+// One line of a recipe. It has no ingredient if it's the sample's. If it `tops_up`, its volume is
+// what the whole well comes to.
+data Entry { ingredient: Size?, volume: Amount, tops_up: Bool }
+
+// A recipe as it was written.
+data Draft { name: Text, line: Int, entries: List<Entry> }
+
+type Parser {
+  experiment: Experiment,
+  names: Map<Text, Declaration> = Map(),
+  drafts: List<Draft> = [],
+  // A recipe only joins the experiment when a request names it. This finds it there by its draft.
+  used_drafts: Map<Size, Size> = Map(),
+}
+
+pub fn parse(text: Str) -> Experiment {
+  statements = syntax.statements(text)
+  var parser = Parser { experiment: Experiment { equipment: equipment.read(statements) } }
+  for statement in statements {
+    match statement.keyword {
+      :plate | :pipette | :tubes | :spare => {}
+      :ingredient => parser.read_ingredients(statement.line)
+      :sample => parser.read_samples(statement.line)
+      :recipe => parser.read_recipe(statement.line, statement.body)
+      :test => parser.read_test(statement.line)
+      :blank => parser.read_blank(statement.line)
+    }
+  }
+
+  if parser.experiment.requests.is_empty() {
+    fail Mistake {
+      line: none,
+      message: "the file has no 'test' or 'blank' line, so it fills no well",
+    }
+  }
+
+  parser.experiment
+}
+
+fn Parser.declare(edit self, line: Line, name: Str, kind: Kind, index: Size) {
+  key = unicode.name_key(name)
+  if reserved_names.has(key) { fail line.mistake("'{name}' can't be used as a name") }
+  if @names.get(key) is some(earlier) {
+    fail line.mistake("'{name}' was already declared on line {earlier.line}")
+  }
+
+  @names[key] = Declaration { kind, index, line: line.number }
+}
+
+fn Parser.find(self, line: Line, name: Str, kind: Kind) -> Size {
+  found = @names.get(unicode.name_key(name))
+    else fail line.mistake("'{name}' isn't {kind.noun} that's declared above")
+  if found.kind != kind {
+    fail line.mistake("'{name}' is {found.kind.noun}, but {kind.noun} is needed here")
+  }
+
+  found.index
+}
+
+fn Parser.read_stocks(self, take line: Line) -> List<Stock> {
+  names = line.names()
+  has: Volume? = if line.accept("have") { line.volume_or_zero() } else { none }
+  unusable = if line.accept("unusable") {
+    line.volume_or_zero()
+  } else {
+    @experiment.equipment.tubes.unusable
+  }
+
+  line.end()
+  names.map(name => Stock { name, has, unusable })
+}
+
+fn Parser.read_ingredients(edit self, line: Line) {
+  for stock in @read_stocks(line) {
+    @declare(line, stock.name, :ingredient, @experiment.ingredients.size)
+    @experiment.ingredients.push(stock)
+  }
+}
+
+fn Parser.read_samples(edit self, line: Line) {
+  for stock in @read_stocks(line) {
+    @declare(line, stock.name, :sample, @experiment.samples.size)
+    @experiment.samples.push(stock)
+  }
+}
+
+fn Parser.read_recipe(edit self, take heading: Line, body: [Line]) {
+  name = heading.name()
+  heading.end()
+
+  var entries = List<Entry>()
+  for line in body {
+    entry = @read_entry(line)
+    if entries.any(other => other.ingredient == entry.ingredient) {
+      fail line.mistake("this is already in the recipe")
+    }
+
+    entries.push(entry)
+  }
+
+  if entries.count(entry => entry.tops_up) > 1 {
+    fail heading.mistake("only one line of a recipe can top it up with 'to'")
+  }
+
+  @declare(heading, name, :recipe, @drafts.size)
+  @drafts.push(Draft { name, line: heading.number, entries })
+}
+
+fn Parser.read_entry(self, take line: Line) -> Entry {
+  ingredient: Size? = if line.accept("sample") {
+    none
+  } else {
+    name = line.name()
+    @find(line, name, :ingredient)
+  }
+
+  tops_up = line.accept("to")
+  entry = Entry { ingredient, volume: line.amount(), tops_up }
+  line.end()
+  entry
+}
+
+fn Draft.mistake(self, message: Str) -> Mistake {
+  Mistake { line: @line, message: "recipe '{@name}' {message}" }
+}
+
+// Works out the line that tops the recipe up, and checks that a well can be made from it.
+fn Draft.finish(self, well_capacity: Amount) -> Recipe {
+  fixed: Volume = @entries.filter(entry => not entry.tops_up).sum(entry => entry.volume)
+  total: Volume = @entries.first_where(entry => entry.tops_up)?.volume else fixed
+  if fixed > total {
+    fail @mistake("has {volume.show(fixed)} before it's topped up to {volume.show(total)}")
+  }
+
+  if total > well_capacity {
+    fail @mistake("comes to {volume.show(total)}, but a well holds {volume.show(well_capacity)}")
+  }
+
+  var doses = List<Dose>(), for_sample: Amount? = none
+  for entry in @entries {
+    needed: Volume = if entry.tops_up { total - fixed } else { entry.volume }
+    if needed == 0 { continue }
+    if entry.ingredient is some(ingredient) {
+      doses.push(Dose { ingredient, volume: needed })
+    } else {
+      for_sample = needed
+    }
+  }
+
+  sample_volume = for_sample else fail @mistake("needs a line such as 'sample 2 uL'")
+  Recipe { name: @name, line: @line, doses, sample_volume }
+}
+
+fn Parser.read_test(edit self, take line: Line) {
+  samples: List<Size> = if line.accept("all") {
+    if @experiment.samples.is_empty() { fail line.mistake("no sample is declared above") }
+    List.filled_by(@experiment.samples.size, sample => sample)
+  } else {
+    @read_list(edit line, :sample)
+  }
+
+  @read_request(line, samples.map(sample => Subject.sample(sample)))
+}
+
+fn Parser.read_blank(edit self, take line: Line) {
+  stand_ins = @read_list(edit line, :ingredient)
+  @read_request(line, stand_ins.map(ingredient => Subject.blank(ingredient)))
+}
+
+// A name that's listed twice is refused, since it was probably meant to be another one.
+fn Parser.read_list(self, edit line: Line, kind: Kind) -> List<Size> {
+  var found = Set<Size>()
+  for name in line.names() {
+    if not found.add(@find(line, name, kind)) { fail line.mistake("'{name}' is listed twice") }
+  }
+
+  found.keys()
+}
+
+// Reads what follows the subjects of a test or a blank.
+fn Parser.read_request(edit self, take line: Line, take subjects: List<Subject>) {
+  line.skip("with")
+  drafts = @read_list(edit line, :recipe)
+  repeats = if line.accept("repeats") {
+    line.count("a number of repeats", 1, equipment.max_wells)
+  } else {
+    1
+  }
+
+  line.end()
+  recipes = drafts.map(draft => @use_recipe(draft))
+  @experiment.requests.push(Request { subjects, recipes, repeats })
+}
+
+fn Parser.use_recipe(edit self, draft: Size) -> Size {
+  if @used_drafts.get(draft) is some(recipe) { return recipe }
+
+  recipe = @experiment.recipes.size
+  @experiment.recipes.push(@drafts[draft].finish(@experiment.equipment.plate.well_capacity))
+  @used_drafts[draft] = recipe
+  recipe
+}

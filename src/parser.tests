@@ -1,0 +1,80 @@
+// The lines that a test adds to this begin at line 8.
+const heading: Str = """
+  plate 8 x 12 wells of 50 uL
+  pipette P20 from 2 uL to 20 uL
+  tubes of 1.5 mL unusable 10 uL
+  ingredient water, buffer
+  ingredient probe have 40 uL unusable 3 uL
+  sample weir, ford have 100 uL
+  recipe trout
+  """
+
+fn parse_lines(lines: Str) -> Experiment { parse("{heading}\n{lines}") }
+
+fn mistake_in(lines: Str) -> Text {
+  _ = parse_lines(lines) catch e { return "{e.line else 0}: {e.message}" }
+  "no mistake"
+}
+
+test "a whole file is read" {
+  found = parse_lines(
+    "  water to 20 uL\n  probe 2.5 uL\n  sample 4 uL\n"
+      + "test ford, weir with trout repeats 3\nblank water with trout"
+  )
+
+  expect found.ingredients[1..] == [
+    Stock { name: "buffer", has: none, unusable: 10 },
+    Stock { name: "probe", has: 40, unusable: 3 },
+  ]
+
+  expect found.samples.map(sample => sample.has) == [100, 100]
+  doses = [Dose { ingredient: 0, volume: 13.5 }, Dose { ingredient: 2, volume: 2.5 }]
+  expect found.recipes == [Recipe { name: "trout", line: 7, doses, sample_volume: 4 }]
+  expect found.recipes[0].total() == 20
+  expect found.requests == [
+    Request { subjects: [:sample(1), :sample(0)], recipes: [0], repeats: 3 },
+    Request { subjects: [:blank(0)], recipes: [0], repeats: 1 },
+  ]
+}
+
+test "'all' is the samples that are declared above it" {
+  found = parse_lines("  sample 4 uL\ntest all with TROUT\nsample mill")
+  expect found.requests[0].subjects == [:sample(0), :sample(1)]
+}
+
+test "a recipe that's already full gets nothing to top it up" {
+  expect parse_lines("  water to 4 uL\n  sample 4 uL\ntest all with trout").recipes[0].doses == []
+}
+
+test "a sample can't be an ingredient, or stand in for one in a blank" {
+  expect mistake_in("  weir 2 uL") == "8: 'weir' is a sample, but an ingredient is needed here"
+  expect mistake_in("  sample 2 uL\nblank weir with trout")
+    == "9: 'weir' is a sample, but an ingredient is needed here"
+}
+
+test "names are declared once, before they're used" {
+  expect mistake_in("ingredient Weir") == "8: 'Weir' was already declared on line 6"
+  expect mistake_in("sample Blank") == "8: 'Blank' can't be used as a name"
+  expect mistake_in("  dye 2 uL\ningredient dye")
+    == "8: 'dye' isn't an ingredient that's declared above"
+  expect mistake_in("test weir, weir with trout") == "8: 'weir' is listed twice"
+}
+
+test "a recipe that can't fill a well is refused" {
+  expect mistake_in("  water 2 uL\n  water 3 uL") == "9: this is already in the recipe"
+  expect mistake_in("  water to 9 uL\n  buffer to 9 uL")
+    == "7: only one line of a recipe can top it up with 'to'"
+  expect mistake_in("  water to 3 uL\n  sample 4 uL\ntest all with trout")
+    == "7: recipe 'trout' has 4 µL before it's topped up to 3 µL"
+  expect mistake_in("  water 46.01 uL\n  sample 4 uL\ntest all with trout")
+    == "7: recipe 'trout' comes to 50.01 µL, but a well holds 50 µL"
+  expect mistake_in("  water 46 uL\n  sample 4 uL\ntest all with trout") == "no mistake"
+  expect mistake_in("  water 2 uL\ntest all with trout")
+    == "7: recipe 'trout' needs a line such as 'sample 2 uL'"
+}
+
+test "a file has to ask for a well" {
+  expect mistake_in("") == "0: the file has no 'test' or 'blank' line, so it fills no well"
+  expect mistake_in("test all with trout repeats 0")
+    == "8: expected a number of repeats from 1 to 1536, but found '0'"
+}
