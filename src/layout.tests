@@ -1,0 +1,26 @@
+import ./examples { experiment_of }
+
+const recipes: Str = "recipe trout\n  sample 2 uL\nrecipe eel\n  sample 3 uL"
+
+test "repeats are side by side, and blanks go last wherever they're written" {
+  wells = assign(experiment_of("{recipes}\nblank water with trout\ntest all with trout repeats 2"))
+  weir = Reaction { recipe: 0, subject: :sample(0) }
+  ford = Reaction { recipe: 0, subject: :sample(1) }
+  expect wells
+    == [weir, weir, ford, ford, none, none, none, Reaction { recipe: 0, subject: :blank(0) }]
+}
+
+test "a plate can be filled, but not overfilled" {
+  full = "{recipes}\ntest all with trout, eel repeats 2"
+  expect assign(experiment_of(full)).map(well => well?.recipe) == [0, 0, 0, 0, 1, 1, 1, 1]
+  expect assign(experiment_of("{full}\nblank water with eel")) fails Mistake {
+    line: none,
+    message: "9 wells are needed, but the plate has 8",
+  }
+}
+
+test "wells are named by row and column" {
+  plate = Plate { rows: 32, columns: 48, well_capacity: 10 }
+  expect [0, 47, 48, 1247, 1248, 1535].map(well => well_name(plate, well))
+    == ["A1", "A48", "B1", "Z48", "AA1", "AF48"]
+}

@@ -1,0 +1,33 @@
+import ./examples { experiment_of }
+
+fn map_of(lines: Str) -> List<Text> {
+  experiment = experiment_of(lines)
+  draw(experiment, layout.assign(experiment)).lines().map(line => copy line)
+}
+
+test "each well shows its sample and its recipe" {
+  expect map_of("recipe trout\n  sample 2 uL\ntest all with trout\nblank water with trout") == [
+    "   1      2      3  4",
+    "A  weir   ford   -  -",
+    "   trout  trout",
+    "B  -      -      -  BLANK",
+    "                    trout",
+  ]
+}
+
+test "a map that's too wide for a page is cut between columns" {
+  name = "r".repeat(40)
+  lines = map_of("recipe {name}\n  sample 2 uL\ntest all with {name} repeats 2")
+  expect lines.all(line => line.size <= page_width)
+  expect lines.map(line => line.words().list().join(" ")) == [
+    "1 2",
+    "A weir weir",
+    "{name} {name}",
+    "B - -",
+    "",
+    "3 4",
+    "A ford ford",
+    "{name} {name}",
+    "B - -",
+  ]
+}
