@@ -1,0 +1,64 @@
+// Lists what's moved where, in the order that it's done at the bench.
+import ./experiment { Experiment }
+import ./layout { Reaction }
+import ./volume { Amount }
+
+// A tube that holds no sample.
+pub type Reagent = ingredient(Size)
+
+// Nothing is ever drawn from a well, and nothing is ever added to an ingredient or a sample.
+pub type Source = reagent(Reagent) | sample(Size)
+pub type Target = well(Size)
+
+pub data Transfer { from: Source, to: Target, volume: Amount }
+
+// A transfer that can't involve a sample.
+pub data Fill { from: Reagent, to: Target, volume: Amount }
+
+// If the transfer moves a sample, it's into a well that's assigned to that very sample.
+pub spec fn keeps_samples_apart(transfer: Transfer, wells: [Reaction?]) -> Bool {
+  :sample(sample) = transfer.from else return true
+  transfer.to is :well(well)
+    and wells.get(well) is some(some(reaction))
+    and reaction.subject == :sample(sample)
+}
+
+// Returns the fills, then the blanks' stand-ins, and then the samples.
+pub fn list(experiment: Experiment, wells: [Reaction?], fills: [Fill]) -> List<Transfer> {
+  claim every transfer in result { keeps_samples_apart(transfer, wells) }
+
+  // No sample is opened until every reagent is in place.
+  claim every at in 1..result.size {
+    if result[at - 1].from is :sample(_) { result[at].from is :sample(_) }
+  }
+
+  var reagents =
+    fills.map(fill => Transfer { from: :reagent(fill.from), to: fill.to, volume: fill.volume })
+  var samples = List<Transfer>()
+  for well, assigned in wells {
+    reaction = assigned else continue
+    volume = experiment.recipes[reaction.recipe].sample_volume
+    match reaction.subject {
+      :blank(stand_in) =>
+        reagents.push(Transfer { from: :reagent(:ingredient(stand_in)), to: :well(well), volume })
+      :sample(sample) => samples.push(Transfer { from: :sample(sample), to: :well(well), volume })
+    }
+  }
+
+  // Each sample's tube is then opened only once.
+  samples.sort_by(transfer => if transfer.from is :sample(sample) { sample } else { never })
+  reagents + samples
+}
+
+// Gives each well its recipe's ingredients, with all that come from one tube together.
+pub fn fill_wells(experiment: Experiment, wells: [Reaction?]) -> List<Fill> {
+  var fills = List<Fill>()
+  for well, assigned in wells {
+    reaction = assigned else continue
+    for dose in experiment.recipes[reaction.recipe].doses {
+      fills.push(Fill { from: :ingredient(dose.ingredient), to: :well(well), volume: dose.volume })
+    }
+  }
+
+  fills.group_by(fill => fill.from).values().flat_map(group => group)
+}

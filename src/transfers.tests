@@ -1,0 +1,18 @@
+import ./examples { experiment_of }
+
+test "reagents come first, then the blanks' stand-ins, and then one sample at a time" {
+  experiment = experiment_of(
+    "recipe trout\n  sample 2 uL\nrecipe eel\n  sample 3 uL\n"
+      + "test all with trout, eel\nblank buffer with eel"
+  )
+
+  fill = Fill { from: :ingredient(0), to: :well(0), volume: 9 }
+  expect list(experiment, layout.assign(experiment), [fill]) == [
+    Transfer { from: :reagent(:ingredient(0)), to: :well(0), volume: 9 },
+    Transfer { from: :reagent(:ingredient(1)), to: :well(7), volume: 3 },
+    Transfer { from: :sample(0), to: :well(0), volume: 2 },
+    Transfer { from: :sample(0), to: :well(2), volume: 3 },
+    Transfer { from: :sample(1), to: :well(1), volume: 2 },
+    Transfer { from: :sample(1), to: :well(3), volume: 3 },
+  ]
+}
