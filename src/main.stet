@@ -3,9 +3,9 @@
 // Compiles a recipe file, and prints the plan for filling its plate.
 import cli
 import io
-import ./layout
 import ./parser
-import ./plate_map
+import ./plan
+import ./report
 import ./syntax { Mistake }
 
 // Compiles lab recipes into a plate map, a transfer list and a tip count.
@@ -18,7 +18,7 @@ Options is cli.Cli { file as "FILE" }
 fn compile(source: [u8]) -> Text {
   text = source.utf8() else fail Mistake { line: none, message: "the file isn't UTF-8 text" }
   experiment = parser.parse(text)
-  plate_map.draw(experiment, layout.assign(experiment))
+  report.text(experiment, plan.compile(experiment))
 }
 
 fn main() -> u8 {

@@ -1,0 +1,53 @@
+// Compiles an experiment into the steps that fill its plate.
+import ./experiment { Experiment }
+import ./layout { Reaction }
+import ./pipettes
+import ./syntax { Mistake }
+import ./tips { Step }
+import ./transfers { Source, Transfer }
+import ./volume
+
+pub data Plan { wells: List<Reaction?>, steps: List<Step> }
+
+pub fn compile(experiment: Experiment) -> Plan {
+  // A sample only goes in its own wells, so never in a blank.
+  claim if succeeds {
+    every step in result.steps { transfers.keeps_samples_apart(step.transfer, result.wells) }
+  }
+
+  // A tip that has touched a sample, or anything else but its own reagent, enters nothing else.
+  claim if succeeds { tips.discards_sample_tips(result.steps) }
+  claim if succeeds {
+    tips.discards_soiled_tips(result.steps) and tips.keeps_tips_to_one_source(result.steps)
+  }
+
+  // Each step's strokes add up to its volume, and are within their pipette's limits.
+  claim if succeeds {
+    every step in result.steps {
+      pipettes.delivers(step.strokes, experiment.equipment.pipettes, step.transfer.volume)
+    }
+  }
+
+  wells = layout.assign(experiment)
+  moves = transfers.list(experiment, wells, transfers.fill_wells(experiment, wells))
+  steps = tips.assign(moves, experiment.equipment.pipettes) catch e {
+    fail unmeasurable(experiment, wells, e.transfer)
+  }
+
+  Plan { wells, steps }
+}
+
+fn unmeasurable(experiment: Experiment, wells: [Reaction?], transfer: Transfer) -> Mistake {
+  :well(well) = transfer.to
+  reaction = wells[well] else panic("only an assigned well receives anything")
+  recipe = experiment.recipes[reaction.recipe]
+  what = "{volume.show(transfer.volume)} of {source_name(experiment, transfer.from)}"
+  Mistake { line: recipe.line, message: "no pipette can measure {what} for recipe '{recipe.name}'" }
+}
+
+pub fn source_name(experiment: Experiment, source: Source) -> Text {
+  match source {
+    :reagent(:ingredient(ingredient)) => experiment.ingredients[ingredient].name
+    :sample(sample) => experiment.samples[sample].name
+  }
+}

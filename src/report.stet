@@ -1,0 +1,90 @@
+// Prints a plan, for a technician to follow at the bench.
+import unicode
+import ./experiment { Experiment }
+import ./layout
+import ./pipettes { Strokes }
+import ./plan { Plan }
+import ./plate_map
+import ./tips { Step }
+import ./transfers { Target, Transfer }
+import ./volume { Volume }
+
+pub fn text(experiment: Experiment, plan: Plan) -> Text {
+  sections = [
+    "PLATE MAP\n{plate_map.draw(experiment, plan.wells)}",
+    "TRANSFERS\n{transfer_list(experiment, plan.steps)}",
+    "TIPS\n{tip_count(experiment, plan.steps)}",
+  ]
+
+  sections.join("\n")
+}
+
+// The steps of a stage are printed together, below its instruction.
+type Stage = reagents | samples
+
+fn stage_of(transfer: Transfer) -> Stage {
+  if transfer.from is :sample(_) { :samples } else { :reagents }
+}
+
+fn instruction(stage: Stage) -> Text {
+  match stage {
+    :reagents => "Put the reagents in the wells."
+    :samples => "Cover any blanks and put the reagents away. Then add the samples."
+  }
+}
+
+fn transfer_list(experiment: Experiment, steps: [Step]) -> Text {
+  var rows: List<List<Text>> = [["Step", "From", "To", "µL", "Pipette", "Tip", "Strokes"]]
+  for at, step in steps {
+    rows.push([
+      "{at + 1}",
+      plan.source_name(experiment, step.transfer.from),
+      target_name(experiment, step.transfer.to),
+      volume.digits(step.transfer.volume),
+      experiment.equipment.pipettes[step.strokes.pipette].name,
+      tips_text(step, is_kept: at > 0 and steps[at - 1].last_tip == step.first_tip),
+      strokes_text(step.strokes),
+    ])
+  }
+
+  // All the stages are formatted as one table, so that their columns line up.
+  formatted = unicode.format_table(rows, [:right, :left, :left, :right])
+  lines = formatted.lines()
+  var list = "{lines[0]}\n"
+  for at, step in steps {
+    stage = stage_of(step.transfer)
+    if at == 0 or stage != stage_of(steps[at - 1].transfer) { list.add("\n{instruction(stage)}\n") }
+    list.add("{lines[at + 1]}\n")
+  }
+
+  list
+}
+
+fn target_name(experiment: Experiment, target: Target) -> Text {
+  match target {
+    :well(well) => layout.well_name(experiment.equipment.plate, well)
+  }
+}
+
+// Says whether a step starts with a new tip, and whether it takes another for each later stroke.
+fn tips_text(step: Step, is_kept: Bool) -> Text {
+  first = if is_kept { "same" } else { "new" }
+  if step.first_tip == step.last_tip { first } else { "{first}, then new each stroke" }
+}
+
+// Is empty for a single stroke, since that's the step's own volume.
+fn strokes_text(strokes: Strokes) -> Text {
+  if strokes.count == 1 { return "" }
+  usual = "{strokes.count - strokes.larger} x {volume.digits(strokes.each)}"
+  if strokes.larger == 0 { return usual }
+  "{strokes.larger} x {volume.digits(strokes.each + Volume.units(1))} + {usual}"
+}
+
+fn tip_count(experiment: Experiment, steps: [Step]) -> Text {
+  available = experiment.equipment.pipettes
+  counts = tips.count(steps, available.size)
+  var rows = List<List<Text>>()
+  for at, pipette in available { rows.push([pipette.name, "{counts[at]}"]) }
+  rows.push(["In all", "{counts.sum()}"])
+  unicode.format_table(rows, [:left, :right])
+}
