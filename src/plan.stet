@@ -2,14 +2,20 @@
 import ./experiment { Experiment }
 import ./layout { Reaction }
 import ./pipettes
+import ./supplies { Supply }
 import ./syntax { Mistake }
 import ./tips { Step }
 import ./transfers { Source, Transfer }
 import ./volume
 
-pub data Plan { wells: List<Reaction?>, steps: List<Step> }
+pub data Plan { wells: List<Reaction?>, supplies: List<Supply>, steps: List<Step> }
 
 pub fn compile(experiment: Experiment) -> Plan {
+  // No ingredient or sample is drawn below its unusable remainder.
+  claim if succeeds {
+    supplies.overdraws_nothing(experiment, result.steps.map(step => step.transfer))
+  }
+
   // A sample only goes in its own wells, so never in a blank.
   claim if succeeds {
     every step in result.steps { transfers.keeps_samples_apart(step.transfer, result.wells) }
@@ -34,7 +40,7 @@ pub fn compile(experiment: Experiment) -> Plan {
     fail unmeasurable(experiment, wells, e.transfer)
   }
 
-  Plan { wells, steps }
+  Plan { wells, supplies: supplies.list(experiment, moves), steps }
 }
 
 fn unmeasurable(experiment: Experiment, wells: [Reaction?], transfer: Transfer) -> Mistake {

@@ -5,6 +5,7 @@ import ./layout
 import ./pipettes { Strokes }
 import ./plan { Plan }
 import ./plate_map
+import ./supplies { Supply }
 import ./tips { Step }
 import ./transfers { Target, Transfer }
 import ./volume { Volume }
@@ -12,11 +13,27 @@ import ./volume { Volume }
 pub fn text(experiment: Experiment, plan: Plan) -> Text {
   sections = [
     "PLATE MAP\n{plate_map.draw(experiment, plan.wells)}",
+    "SUPPLIES (µL)\n{supply_list(plan.supplies)}",
     "TRANSFERS\n{transfer_list(experiment, plan.steps)}",
     "TIPS\n{tip_count(experiment, plan.steps)}",
   ]
 
   sections.join("\n")
+}
+
+fn supply_list(supplies: [Supply]) -> Text {
+  var rows: List<List<Text>> = [["Tube", "Drawn", "Unusable", "Needed", "Have"]]
+  for supply in supplies {
+    rows.push([
+      supply.stock.name,
+      volume.digits(supply.drawn),
+      volume.digits(supply.stock.unusable),
+      volume.digits(supply.needed()),
+      if supply.stock.has is some(has) { volume.digits(has) } else { "-" },
+    ])
+  }
+
+  unicode.format_table(rows, [:left, :right, :right, :right, :right])
 }
 
 // The steps of a stage are printed together, below its instruction.

@@ -28,3 +28,16 @@ test "a step shows its tips, and how it's split into strokes" {
 
     """
 }
+
+test "the supplies say how much each tube has to start with" {
+  printed = report_of(
+    "sample mill have 50 uL\nrecipe trout\n  buffer 8 uL\n  sample 2 uL\ntest mill with trout"
+  )
+
+  expect printed.contains("""
+    SUPPLIES (µL)
+    Tube    Drawn  Unusable  Needed  Have
+    buffer      8        10      18     -
+    mill        2        10      12    50
+    """)
+}
