@@ -29,7 +29,7 @@ pub fn portion(parts: [Part]) -> Volume { parts.sum(part => part.volume) }
 
 // Without a mix, each use takes a transfer for each part. With one, it takes a single transfer, and
 // the mix takes one for each part.
-fn saves_transfers(part_count: Int, use_count: Int) -> Bool {
+pub fn saves_transfers(part_count: Int, use_count: Int) -> Bool {
   part_count + use_count < part_count * use_count
 }
 

@@ -1,4 +1,5 @@
 // Compiles an experiment into the steps that fill its plate.
+import ./batches
 import ./experiment { Experiment }
 import ./layout { Reaction }
 import ./pipettes
@@ -35,7 +36,7 @@ pub fn compile(experiment: Experiment) -> Plan {
   }
 
   wells = layout.assign(experiment)
-  moves = transfers.list(experiment, wells, transfers.fill_wells(experiment, wells))
+  moves = transfers.list(experiment, wells, batches.fills(experiment, wells))
   steps = tips.assign(moves, experiment.equipment.pipettes) catch e {
     fail unmeasurable(experiment, wells, e.transfer)
   }
@@ -44,16 +45,24 @@ pub fn compile(experiment: Experiment) -> Plan {
 }
 
 fn unmeasurable(experiment: Experiment, wells: [Reaction?], transfer: Transfer) -> Mistake {
-  :well(well) = transfer.to
+  :well(well) = transfer.to else panic("a mix is sized so that its parts can be measured")
   reaction = wells[well] else panic("only an assigned well receives anything")
   recipe = experiment.recipes[reaction.recipe]
   what = "{volume.show(transfer.volume)} of {source_name(experiment, transfer.from)}"
-  Mistake { line: recipe.line, message: "no pipette can measure {what} for recipe '{recipe.name}'" }
+  var message = "no pipette can measure {what} for recipe '{recipe.name}'"
+
+  // What fills the sample's place is never premixed.
+  if transfer.volume != recipe.sample_volume { message.add(", even in a mix that fills a tube") }
+  Mistake { line: recipe.line, message }
 }
 
 pub fn source_name(experiment: Experiment, source: Source) -> Text {
   match source {
     :reagent(:ingredient(ingredient)) => experiment.ingredients[ingredient].name
+    :reagent(:mix(tube)) => mix_name(tube)
     :sample(sample) => experiment.samples[sample].name
   }
 }
+
+// The space keeps it apart from every name that a file can declare.
+pub fn mix_name(tube: Size) -> Text { "mix {tube + 1}" }

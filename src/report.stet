@@ -37,14 +37,22 @@ fn supply_list(supplies: [Supply]) -> Text {
 }
 
 // The steps of a stage are printed together, below its instruction.
-type Stage = reagents | samples
+type Stage = mix(Size) | reagents | samples
 
 fn stage_of(transfer: Transfer) -> Stage {
-  if transfer.from is :sample(_) { :samples } else { :reagents }
+  match transfer.to {
+    :mix(tube) => :mix(tube)
+    :well(_) => if transfer.from is :sample(_) { :samples } else { :reagents }
+  }
 }
 
-fn instruction(stage: Stage) -> Text {
+fn instruction(stage: Stage, steps: [Step]) -> Text {
   match stage {
+    :mix(tube) => {
+      made =
+        steps.sum(step => if step.transfer.to == :mix(tube) { step.transfer.volume } else { 0 })
+      "Make {volume.show(made)} of {plan.mix_name(tube)} in an empty tube. Vortex it and spin it down."
+    }
     :reagents => "Put the reagents in the wells."
     :samples => "Cover any blanks and put the reagents away. Then add the samples."
   }
@@ -70,7 +78,10 @@ fn transfer_list(experiment: Experiment, steps: [Step]) -> Text {
   var list = "{lines[0]}\n"
   for at, step in steps {
     stage = stage_of(step.transfer)
-    if at == 0 or stage != stage_of(steps[at - 1].transfer) { list.add("\n{instruction(stage)}\n") }
+    if at == 0 or stage != stage_of(steps[at - 1].transfer) {
+      list.add("\n{instruction(stage, steps)}\n")
+    }
+
     list.add("{lines[at + 1]}\n")
   }
 
@@ -79,6 +90,7 @@ fn transfer_list(experiment: Experiment, steps: [Step]) -> Text {
 
 fn target_name(experiment: Experiment, target: Target) -> Text {
   match target {
+    :mix(tube) => plan.mix_name(tube)
     :well(well) => layout.well_name(experiment.equipment.plate, well)
   }
 }

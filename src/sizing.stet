@@ -29,7 +29,8 @@ pub fn usable_portions(portions: Int, portion: Amount, equipment: Equipment) -> 
   portions - portions_needed(Load {}, portion, equipment)
 }
 
-fn can_make(parts: [Part], portions: Int, equipment: Equipment) -> Bool {
+// Whether a pipette can measure each part, for this many portions.
+pub fn can_make(parts: [Part], portions: Int, equipment: Equipment) -> Bool {
   parts.all(part => pipettes.can_measure(equipment.pipettes, part.volume * portions))
 }
 

@@ -3,12 +3,13 @@ import ./experiment { Experiment }
 import ./layout { Reaction }
 import ./volume { Amount }
 
-// A tube that holds no sample.
-pub type Reagent = ingredient(Size)
+// A tube that holds no sample. The tubes of mix are numbered from 0, in the order that they're
+// made.
+pub type Reagent = ingredient(Size) | mix(Size)
 
 // Nothing is ever drawn from a well, and nothing is ever added to an ingredient or a sample.
 pub type Source = reagent(Reagent) | sample(Size)
-pub type Target = well(Size)
+pub type Target = mix(Size) | well(Size)
 
 pub data Transfer { from: Source, to: Target, volume: Amount }
 
@@ -48,17 +49,4 @@ pub fn list(experiment: Experiment, wells: [Reaction?], fills: [Fill]) -> List<T
   // Each sample's tube is then opened only once.
   samples.sort_by(transfer => if transfer.from is :sample(sample) { sample } else { never })
   reagents + samples
-}
-
-// Gives each well its recipe's ingredients, with all that come from one tube together.
-pub fn fill_wells(experiment: Experiment, wells: [Reaction?]) -> List<Fill> {
-  var fills = List<Fill>()
-  for well, assigned in wells {
-    reaction = assigned else continue
-    for dose in experiment.recipes[reaction.recipe].doses {
-      fills.push(Fill { from: :ingredient(dose.ingredient), to: :well(well), volume: dose.volume })
-    }
-  }
-
-  fills.group_by(fill => fill.from).values().flat_map(group => group)
 }

@@ -1,0 +1,170 @@
+// Works backward from the wells to the tubes of mix that supply them, and from those to the mixes
+// and ingredients that go into them.
+import ./equipment { Equipment }
+import ./experiment { Experiment }
+import ./factoring { Factoring, Part }
+import ./layout { Reaction }
+import ./sizing { Load }
+import ./transfers { Fill, Reagent, Target }
+import ./volume { Amount }
+
+// Some portions of a mix that a well or another tube is waiting for.
+data Draw { to: Target, portions: Size }
+
+// One tube's worth of draws.
+data Batch { draws: List<Draw> = [], load: Load = Load {} }
+
+type Planner {
+  equipment: Equipment,
+  // The draws on each mix that hasn't been planned yet.
+  waiting: Map<Size, List<Draw>> = Map(),
+  fills: List<Fill> = [],
+  tube_count: Size = 0,
+}
+
+// Returns every transfer of a reagent, apart from the blanks' stand-ins, in the order of doing
+// them.
+pub fn fills(experiment: Experiment, wells: [Reaction?]) -> List<Fill> {
+  equipment = experiment.equipment
+  var factored = factoring.factor(experiment.recipes, well_counts(experiment, wells))
+  for recipe in 0..experiment.recipes.size {
+    // A part that's too small for a pipette can only reach its wells in a mix.
+    if not sizing.can_make(factored.mixtures[recipe].parts, 1, equipment) {
+      factored.premix_whole(recipe)
+    }
+  }
+
+  limits = tube_limits(edit factored, equipment)
+  var planner = Planner { equipment }
+  for well, assigned in wells {
+    reaction = assigned else continue
+    parts = factored.mixtures[reaction.recipe].parts
+    if sizing.can_make(parts, 1, equipment) {
+      planner.supply(parts, Draw { to: :well(well), portions: 1 })
+    } else {
+      // A narrow pipette may measure each ingredient, though not their sum.
+      unmixed = factoring.parts_of(experiment.recipes[reaction.recipe])
+      planner.supply(unmixed, Draw { to: :well(well), portions: 1 })
+    }
+  }
+
+  for mix in reverse factored.mixes() {
+    planner.plan_mix(mix, factored.mixtures[mix].parts, limits[mix])
+  }
+
+  in_bench_order(planner.fills, planner.tube_count)
+}
+
+fn well_counts(experiment: Experiment, wells: [Reaction?]) -> List<Int> {
+  var counts = List.filled(experiment.recipes.size, 0)
+  for well in wells {
+    if well is some(reaction) { counts[reaction.recipe] += 1 }
+  }
+
+  counts
+}
+
+// Returns the most portions of each mix that one tube may be made with, and dissolves a mix if no
+// tube of it could supply a well. Within these limits, planning a mix can't fail.
+fn tube_limits(edit factored: Factoring, equipment: Equipment) -> Map<Size, Int> {
+  var limits = Map<Size, Int>()
+  for mix in factored.mixes() {
+    parts = copy factored.mixtures[mix].parts
+    portion = factoring.portion(parts)
+    var most = equipment.tubes.capacity.units / portion.units
+
+    // What a tube takes of another mix has to come from a single tube of that.
+    for part in parts {
+      if part.component is :mix(inner) {
+        most = min(most, sizing.usable_portions(limits[inner], part.volume, equipment))
+      }
+    }
+
+    least = sizing.portions_needed(Load { for_wells: 1 }, portion, equipment)
+    if sizing.largest_batch(parts, least, most, equipment) is some(limit) {
+      limits[mix] = limit
+    } else {
+      factored.dissolve(mix)
+    }
+  }
+
+  limits
+}
+
+// Gives a target its portions of each of these parts.
+fn Planner.supply(edit self, parts: [Part], draw: Draw) {
+  for part in parts {
+    match part.component {
+      :mix(mix) => @waiting.get_or_insert(mix, []).push(draw)
+      :ingredient(ingredient) => @fill(:ingredient(ingredient), part.volume, draw)
+    }
+  }
+}
+
+fn Planner.fill(edit self, from: Reagent, portion: Amount, draw: Draw) {
+  @fills.push(Fill { from, to: draw.to, volume: portion * draw.portions })
+}
+
+// All that use this mix have to be planned first.
+fn Planner.plan_mix(edit self, mix: Size, parts: [Part], limit: Int) {
+  draws = @waiting.swap_remove(mix) else return
+  portion = factoring.portion(parts)
+
+  // Tubes are numbered here from the last that's made to the first.
+  for batch in reverse pack(draws, portion, limit, @equipment) {
+    is_worthwhile = factoring.saves_transfers(parts.size, batch.draws.size)
+    if not is_worthwhile
+        and batch.draws.all(draw => sizing.can_make(parts, draw.portions, @equipment)) {
+      for draw in batch.draws { @supply(parts, draw) }
+      continue
+    }
+
+    needed = sizing.portions_needed(batch.load, portion, @equipment)
+    portions = sizing.smallest_batch(parts, needed, limit, @equipment)
+      else panic("a batch needs no more than the limit, which can be made")
+    tube = @tube_count
+    @tube_count += 1
+    @supply(parts, Draw { to: :mix(tube), portions })
+    for draw in batch.draws { @fill(:mix(tube), portion, draw) }
+  }
+}
+
+// Gives draws to one tube until it's full, and then starts another.
+fn pack(draws: [Draw], portion: Amount, limit: Int, equipment: Equipment) -> List<Batch> {
+  var batches = List<Batch>(), batch = Batch {}
+  for draw in draws {
+    if sizing.portions_needed(with_draw(batch.load, draw), portion, equipment) > limit {
+      batches.push(replace(edit batch, Batch {}))
+    }
+
+    batch.load = with_draw(batch.load, draw)
+    batch.draws.push(draw)
+  }
+
+  batches.push(batch)
+  batches
+}
+
+fn with_draw(load: Load, draw: Draw) -> Load {
+  match draw.to {
+    :well(_) => Load { ..load, for_wells: load.for_wells + draw.portions }
+    :mix(_) => Load { ..load, for_mixes: load.for_mixes + draw.portions }
+  }
+}
+
+// Renumbers the tubes in the order that they're made, and puts the wells after them. The largest
+// volume goes in first, so that small ones are added to liquid. The wells that share a source are
+// filled together, so that they can share a tip.
+fn in_bench_order(take planned: List<Fill>, tube_count: Size) -> List<Fill> {
+  for edit fill in planned {
+    if fill.from is :mix(tube) { fill.from = :mix(tube_count - 1 - tube) }
+    if fill.to is :mix(tube) { fill.to = :mix(tube_count - 1 - tube) }
+  }
+
+  planned.sort_by(fill => match fill.to {
+    :mix(at) | :well(at) => (at, -fill.volume)
+  })
+
+  by_source = planned.filter(fill => fill.to is :well(_)).group_by(fill => fill.from)
+  planned.filter(fill => fill.to is :mix(_)) + by_source.values().flat_map(group => group)
+}

@@ -1,0 +1,71 @@
+import ./examples { experiment_of, usual_equipment }
+
+// Returns a line for each target, such as "mix0: 20 water, 5 probe".
+fn planned(lines: Str, equipment: Str = usual_equipment) -> List<Text> {
+  experiment = experiment_of(lines, equipment)
+  fills(experiment, layout.assign(experiment)).group_by(fill => fill.to).map((target, group) => {
+    sources = group.map(fill => match fill.from {
+      :ingredient(ingredient) =>
+        "{volume.digits(fill.volume)} {experiment.ingredients[ingredient].name}"
+      :mix(tube) => "{volume.digits(fill.volume)} mix{tube}"
+    })
+
+    name = match target {
+      :mix(tube) => "mix{tube}"
+      :well(well) => "well{well}"
+    }
+
+    "{name}: {sources.join(", ")}"
+  })
+}
+
+fn with_tubes_of(capacity: Int) -> Text { usual_equipment.replace("1500", "{capacity}") }
+
+const common: Str = "  water 5 uL\n  buffer 3 uL\n  enzyme 1 uL\n  sample 2 uL"
+const trout: Str = "recipe trout\n{common}\n  primer 1 uL"
+const eel: Str = "recipe eel\n{common}\n  probe 1 uL"
+
+test "a shared mix is made first, with enough for the mixes that it goes into" {
+  expect planned("{trout}\n{eel}\ntest weir with trout, eel repeats 3")[..4] == [
+    "mix0: 50 water, 30 buffer, 10 enzyme",
+    "mix1: 36 mix0, 4 primer",
+    "mix2: 36 mix0, 4 probe",
+    "well0: 10 mix1",
+  ]
+}
+
+test "a blank gets the same mix as the samples" {
+  expect planned("{trout}\ntest weir with trout\nblank water with trout")[1..]
+    == ["well0: 10 mix0", "well7: 10 mix0"]
+}
+
+test "an ingredient that's too small to measure is premixed, even for one well" {
+  expect planned("recipe one\n  water 8 uL\n  probe 0.05 uL\n  sample 2 uL\ntest weir with one")
+    == ["mix0: 80 water, 0.5 probe", "well0: 8.05 mix0"]
+}
+
+test "a mix is split between tubes, and a tube that would save nothing isn't made" {
+  expect planned("{trout}\ntest weir with trout repeats 7", with_tubes_of(40)) == [
+    "mix0: 20 water, 12 buffer, 4 enzyme, 4 primer",
+    "mix1: 20 water, 12 buffer, 4 enzyme, 4 primer",
+    "well0: 10 mix0",
+    "well1: 10 mix0",
+    "well2: 10 mix0",
+    "well3: 10 mix1",
+    "well4: 10 mix1",
+    "well5: 10 mix1",
+    "well6: 5 water, 3 buffer, 1 enzyme, 1 primer",
+  ]
+}
+
+test "wells are filled directly if a tube can't hold a portion and its remainder" {
+  expect planned("{trout}\ntest weir with trout repeats 3", with_tubes_of(19))[2]
+    == "well2: 5 water, 3 buffer, 1 enzyme, 1 primer"
+}
+
+test "wells are filled directly if a pipette can measure the parts but not their sum" {
+  fixed =
+    usual_equipment.replace("0.5 uL to 10", "10 uL to 10").replace("20 uL to 200", "3 uL to 3")
+  lines = "recipe one\n  water 10 uL\n  probe 3 uL\n  sample 3 uL\ntest weir with one repeats 4"
+  expect planned(lines, fixed) == [0, 1, 2, 3].map(well => "well{well}: 10 water, 3 probe")
+}
