@@ -1,4 +1,5 @@
 // Compiles an experiment into the steps that fill its plate.
+import ./audit
 import ./batches
 import ./experiment { Experiment }
 import ./layout { Reaction }
@@ -12,6 +13,11 @@ import ./volume
 pub data Plan { wells: List<Reaction?>, supplies: List<Supply>, steps: List<Step> }
 
 pub fn compile(experiment: Experiment) -> Plan {
+  // The plan has passed its audit: each well gets exactly its recipe, and no mix is overdrawn.
+  claim if succeeds {
+    audit.passes(experiment, result.wells, result.steps.map(step => step.transfer))
+  }
+
   // No ingredient or sample is drawn below its unusable remainder.
   claim if succeeds {
     supplies.overdraws_nothing(experiment, result.steps.map(step => step.transfer))
@@ -37,6 +43,8 @@ pub fn compile(experiment: Experiment) -> Plan {
 
   wells = layout.assign(experiment)
   moves = transfers.list(experiment, wells, batches.fills(experiment, wells))
+  if not audit.passes(experiment, wells, moves) { panic("the plan failed its own audit") }
+
   steps = tips.assign(moves, experiment.equipment.pipettes) catch e {
     fail unmeasurable(experiment, wells, e.transfer)
   }
