@@ -20,7 +20,7 @@ const reserved_names: List<Text> = ["all", "blank", "sample"]
 // what the whole well comes to.
 data Entry { ingredient: Size?, volume: Amount, tops_up: Bool }
 
-// A recipe as it was written.
+// A recipe as it was written. One that's only a base for others needn't be able to fill a well.
 data Draft { name: Text, line: Int, entries: List<Entry> }
 
 type Parser {
@@ -104,6 +104,7 @@ fn Parser.read_samples(edit self, line: Line) {
 
 fn Parser.read_recipe(edit self, take heading: Line, body: [Line]) {
   name = heading.name()
+  inherited = @read_base(edit heading)
   heading.end()
 
   var entries = List<Entry>()
@@ -116,12 +117,22 @@ fn Parser.read_recipe(edit self, take heading: Line, body: [Line]) {
     entries.push(entry)
   }
 
+  entries.append(
+    inherited.filter(base => not entries.any(own => own.ingredient == base.ingredient))
+  )
   if entries.count(entry => entry.tops_up) > 1 {
     fail heading.mistake("only one line of a recipe can top it up with 'to'")
   }
 
   @declare(heading, name, :recipe, @drafts.size)
   @drafts.push(Draft { name, line: heading.number, entries })
+}
+
+// Returns the lines of the recipe that's named after 'from', if there is one.
+fn Parser.read_base(self, edit heading: Line) -> List<Entry> {
+  if not heading.accept("from") { return [] }
+  base = heading.name()
+  @drafts[@find(heading, base, :recipe)].entries
 }
 
 fn Parser.read_entry(self, take line: Line) -> Entry {

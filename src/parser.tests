@@ -78,3 +78,20 @@ test "a file has to ask for a well" {
   expect mistake_in("test all with trout repeats 0")
     == "8: expected a number of repeats from 1 to 1536, but found '0'"
 }
+
+test "a recipe adds to its base, replaces its lines, and is topped up afresh" {
+  found = parse_lines(
+    "  water to 20 uL\n  buffer 10 uL\n"
+      + "recipe eel from trout\n  buffer 8 uL\n  probe 1 uL\n  sample 2 uL\ntest all with eel"
+  )
+
+  expect found.recipes.map(recipe => recipe.name) == ["eel"]
+  expect found.recipes[0].doses.map(dose => (dose.ingredient, dose.volume))
+    == [(1, 8), (2, 1), (0, 9)]
+}
+
+test "a base has to be another recipe, with room for what's added" {
+  expect mistake_in("recipe eel from eel") == "8: 'eel' isn't a recipe that's declared above"
+  expect mistake_in("  water to 9 uL\nrecipe eel from trout\n  buffer to 9 uL")
+    == "9: only one line of a recipe can top it up with 'to'"
+}
