@@ -7,6 +7,7 @@ import ./parser
 import ./plan
 import ./report
 import ./syntax { Mistake }
+import ./warnings
 
 // Compiles lab recipes into a plate map, a transfer list and a tip count.
 data Options {
@@ -15,10 +16,16 @@ data Options {
 
 Options is cli.Cli { file as "FILE" }
 
-fn compile(source: [u8]) -> Text {
+data Output { report: Text, warnings: List<Text> }
+
+fn compile(source: [u8]) -> Output {
   text = source.utf8() else fail Mistake { line: none, message: "the file isn't UTF-8 text" }
   experiment = parser.parse(text)
-  report.text(experiment, plan.compile(experiment))
+  compiled = plan.compile(experiment)
+  Output {
+    report: report.text(experiment, compiled),
+    warnings: warnings.find(experiment, compiled.wells),
+  }
 }
 
 fn main() -> u8 {
@@ -33,7 +40,12 @@ fn main() -> u8 {
     return 1
   }
 
-  io.write_stdout(output) catch e { return io.report(3, "aliquot: the plan is incomplete: {e}") }
+  io.write_stdout(output.report) catch e {
+    return io.report(3, "aliquot: the plan is incomplete: {e}")
+  }
+
+  // These come last, so that the plan doesn't scroll them out of sight.
+  for warning in output.warnings { io.print_error("{options.file.text()}: warning: {warning}") }
 
   0
 }

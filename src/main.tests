@@ -36,3 +36,12 @@ test "a wrong command line or a missing file exits with 2" with scenarios {
       == CommandResult { exit_code: 2, stderr: "aliquot: \"x\": no such file or folder\n" }
   })
 }
+
+test "warnings go to standard error, and don't stop the plan" with scenarios {
+  with_tool(() => {
+    write_file("survey", examples.source("{one_well}\nblank water with trout"))
+    outcome = run_command("survey")
+    expect outcome.exit_code == 0 and outcome.stdout.contains("TIPS")
+    expect outcome.stderr == "survey: warning: sample 'ford' isn't tested\n"
+  })
+}
