@@ -69,3 +69,12 @@ test "wells are filled directly if a pipette can measure the parts but not their
   lines = "recipe one\n  water 10 uL\n  probe 3 uL\n  sample 3 uL\ntest weir with one repeats 4"
   expect planned(lines, fixed) == [0, 1, 2, 3].map(well => "well{well}: 10 water, 3 probe")
 }
+
+test "a tube takes no more of another mix than one tube of that can give" {
+  base = "recipe base\n  water 10 uL\n  buffer 9.45 uL\n  enzyme 0.05 uL\n  sample 2 uL"
+  recipes = "recipe trout from base\n  primer 0.5 uL\nrecipe eel from base\n  probe 0.5 uL"
+  equipment = with_tubes_of(200).replace("unusable 10", "unusable 60")
+  lines = planned("{base}\n{recipes}\ntest weir with trout, eel repeats 4", equipment)
+  expect lines.has("mix0: 100 water, 94.5 buffer, 0.5 enzyme")
+  expect lines.any(line => line.contains(": 117 mix") and line.ends_with(", 3 primer"))
+}

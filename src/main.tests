@@ -1,6 +1,8 @@
 // These tests run the real main on a simulated machine.
 import server/scenarios { CommandResult, run_command, write_file }
+import ./bench
 import ./examples
+import ./surveys { Survey }
 
 fn with_tool(scene: fn()) { scenarios.run(main, autostart: false, scene) }
 
@@ -44,4 +46,62 @@ test "warnings go to standard error, and don't stop the plan" with scenarios {
     expect outcome.exit_code == 0 and outcome.stdout.contains("TIPS")
     expect outcome.stderr == "survey: warning: sample 'ford' isn't tested\n"
   })
+}
+
+// Follows a survey's printed plan, and compares the plate with what the survey asked for.
+fn check_survey(survey: Survey) {
+  wanted = survey.wanted_wells()
+  output = compile(survey.source()) catch mistake {
+    if wanted.is_empty() {
+      expect mistake.message.ends_with("it fills no well")
+    } else if wanted.size > 384 {
+      expect mistake.message == "{wanted.size} wells are needed, but the plate has 384"
+    } else {
+      expect mistake.message.starts_with("no pipette can measure") and not survey.is_measurable()
+    }
+
+    return
+  }
+
+  finished = bench.follow(output.report, survey.lab())
+  map = bench.read_map(output.report)
+  expect map.values().sorted() == wanted.map(well => well.label).sorted()
+  contents = Map.of(wanted, well => (well.label, well.contents))
+  for well, label in map { expect finished.vessels[well].holds_exactly(contents[label]) }
+
+  // No other well was touched, and each supply was only just enough.
+  for name, vessel in finished.vessels {
+    expect map.has(name)
+      or finished.promised.has(name)
+      or (vessel.liquids.has(name) and vessel.level == survey.kit.unusable)
+  }
+}
+
+test "following a printed plan keeps every rule, and gives each well its recipe" (survey: Survey) {
+  check_survey(survey)
+}
+
+// Generated surveys are seldom this large or this alike, so they seldom nest mixes or fill tubes.
+test "the same holds for a full plate of nested mixes, with each kit" {
+  wells: List<(surveys.Subject, surveys.Repeats)> = [
+    (:weir, 6),
+    (:ford, 6),
+    (:mill, 6),
+    (:blank, 6),
+  ]
+  var variations = List<surveys.Variation>()
+  for probe in [surveys.Measure.one, :usual, :large, each(surveys.Measure.odd, :tiny)] {
+    for at, dye in [surveys.Measure.one, :usual, :large, :odd] {
+      changes: surveys.Doses = [(:probe, probe), (:dye, dye)]
+      variations.push(surveys.Variation { follows_last: at > 0, changes, sample: :usual, wells })
+    }
+  }
+
+  enzyme = each(surveys.Measure.one, :tiny)
+  base: surveys.Doses = [(:water, :large), (:buffer, :usual), (:enzyme, enzyme), (:primer, :one)]
+  survey = Survey { kit: each(surveys.Kit.all), spare: each(0, 10), base, variations }
+  check_survey(survey)
+  if survey.kit == :usual {
+    expect compile(survey.source()).report.contains("of mix 2 in")
+  }
 }

@@ -51,7 +51,7 @@ fn instruction(stage: Stage, steps: [Step]) -> Text {
     :mix(tube) => {
       made =
         steps.sum(step => if step.transfer.to == :mix(tube) { step.transfer.volume } else { 0 })
-      "Make {volume.show(made)} of {plan.mix_name(tube)} in an empty tube. Vortex it and spin it down."
+      "Make {volume.show(made)} of {plan.mix_name(tube)} in an empty tube, and vortex it at the end."
     }
     :reagents => "Put the reagents in the wells."
     :samples => "Cover any blanks and put the reagents away. Then add the samples."

@@ -1,0 +1,158 @@
+// A pretend technician, who follows a printed plan one stroke at a time and checks the rules at
+// each one. This knows only the printed text, and calls none of the program's code.
+
+// Volumes here are in hundredths of a microliter.
+pub data Lab {
+  // The least and the most that each pipette can move.
+  pipettes: Map<Text, (Int, Int)>,
+  tube_capacity: Int,
+  unusable: Int,
+  spare_percent: Int,
+  samples: List<Text>,
+}
+
+// A single stroke of a mix needn't hold a whole number of hundredths of each liquid.
+pub data Vessel { level: Int = 0, liquids: Map<Text, F64> = Map(), given_to_wells: Int = 0 }
+
+pub data Bench {
+  vessels: Map<Text, Vessel> = Map(),
+  // The liquids that the tip has touched, and the pipette that it's on.
+  tip: Set<Text> = Set(),
+  tip_pipette: Text = "",
+  tips_taken: Map<Text, Int> = Map(),
+  // The mixes that have been started, with the volumes that their instructions promised.
+  promised: Map<Text, Int> = Map(),
+}
+
+fn hundredths(number: Str) -> Int {
+  ((number.to_float() else panic("not a number: {number}")) * 100.0).round().to_int() else never
+}
+
+// Columns are at least two spaces apart.
+fn cells(line: Str) -> List<Str> {
+  line.split_text("  ").map(cell => cell.trim()).filter(cell => not cell.is_empty())
+}
+
+// The lines between two headings.
+fn section(report: Str, heading: Str, next: Str) -> List<Str> {
+  rest = report.cut_text(heading).1 else panic("no section {heading}")
+  rest.cut_text(next).0.lines().filter(line => not line.is_empty())
+}
+
+// Returns the subject and the recipe that the map shows in each well that isn't empty.
+pub fn read_map(report: Str) -> Map<Text, (Text, Text)> {
+  var wells = Map<Text, (Text, Text)>()
+  lines = section(report, "PLATE MAP\n", "SUPPLIES")
+  var columns = cells(lines[0])
+  for at, line in lines {
+    row = cells(line)
+    if line.starts_with(" ") {
+      if row[0].to_int() is not none { columns = row }
+      continue
+    }
+
+    var used = 0
+    for column, subject in row[1..] {
+      if subject == "-" { continue }
+      wells["{row[0]}{columns[column]}"] = (subject, cells(lines[at + 1])[used])
+      used += 1
+    }
+  }
+
+  wells
+}
+
+// Starts each tube with no more than the plan says that it needs, and follows the steps.
+pub fn follow(report: Str, lab: Lab) -> Bench {
+  var bench = Bench {}
+  for line in section(report, "SUPPLIES (µL)\n", "TRANSFERS")[1..] {
+    [name, _, _, needed, _] = cells(line) else panic("not a supply: {line}")
+    level = hundredths(needed)
+    bench.vessels[name] = Vessel { level, liquids: Map.of_pairs([(Text(name), F64(level))]) }
+  }
+
+  var being_made = ""
+  for line in section(report, "TRANSFERS\n", "TIPS")[1..] {
+    if cells(line)[0].to_int() is not none {
+      bench.do_step(cells(line), being_made, lab)
+      continue
+    }
+
+    if bench.promised.get(being_made) is some(level) {
+      expect bench.vessels[being_made].level == level
+    }
+
+    being_made = ""
+    if line.words().list() is ["Make", amount, "µL", "of", "mix", number, ..] {
+      being_made = "mix {number}"
+      expect bench.promised.put(being_made, hundredths(amount)) is none
+    }
+  }
+
+  for line in section(report, "TIPS\n", "In all") {
+    expect cells(line)[1].to_int() == (bench.tips_taken.get(cells(line)[0]) else 0)
+  }
+
+  expect section(report, "In all", "\n")[0].trim().to_int() == bench.tips_taken.values().sum()
+  for mix, _ in bench.promised {
+    left = bench.vessels[mix]
+    expect (left.level - lab.unusable) * 100 >= left.given_to_wells * lab.spare_percent
+  }
+
+  bench
+}
+
+fn Bench.do_step(edit self, step: [Str], being_made: Str, lab: Lab) {
+  [_, from, to, volume, pipette, tip, ..] = step else panic("not a step")
+  expect from != being_made
+    and (to == being_made or (being_made == "" and not to.starts_with("mix")))
+
+  var strokes = List<Int>()
+  for run in (step.get(6) else "1 x {volume}").split_text(" + ") {
+    [count, "x", each] = run.words().list() else panic("not strokes: {run}")
+    strokes.grow_by(count.to_int() else never, hundredths(each))
+  }
+
+  expect strokes.sum() == hundredths(volume)
+  for at, stroke in strokes {
+    is_new = if at == 0 { tip.starts_with("new") } else { tip.ends_with("new each stroke") }
+    if is_new {
+      (@tip, @tip_pipette) = (Set(), pipette)
+      @tips_taken.increment(pipette)
+    }
+
+    expect @tip_pipette == pipette and lab.pipettes[pipette].0 <= stroke <= lab.pipettes[pipette].1
+    @do_stroke(from, to, stroke, lab)
+  }
+}
+
+fn Bench.do_stroke(edit self, from: Str, to: Str, volume: Int, lab: Lab) {
+  edit source = @vessels[from]
+  expect not lab.samples.any(sample => @tip.has(sample))
+  expect @tip.all(liquid => source.liquids.has(liquid))
+
+  var moved = Map<Text, F64>()
+  for liquid, edit amount in source.liquids {
+    moved[liquid] = amount * F64(volume) / F64(source.level)
+    amount -= moved[liquid]
+  }
+
+  source.level -= volume
+  if not to.starts_with("mix") { source.given_to_wells += volume }
+  expect source.level >= lab.unusable
+
+  edit target = @vessels.get_or_insert(to, Vessel {})
+  for liquid, amount in moved { target.liquids.get_or_insert(liquid, 0.0) += amount }
+  target.level += volume
+  expect not to.starts_with("mix") or target.level <= lab.tube_capacity
+  @tip.extend(target.liquids.keys())
+}
+
+pub fn Vessel.holds_exactly(self, wanted: Map<Text, Int>) -> Bool {
+  @level == wanted.values().sum()
+    and @liquids.size == wanted.size
+    and wanted.all(
+      (liquid, amount) => @liquids.get(liquid) is some(found)
+        and (found - F64(amount)).abs() < 0.000001
+    )
+}
