@@ -45,7 +45,15 @@ pub fn factor(recipes: [Recipe], well_counts: [Int]) -> Factoring {
 
   var factoring = Factoring { mixtures, recipe_count: recipes.size }, counts: PairCounts = Map()
   for mixture in factoring.mixtures { count_pairs(edit counts, mixture.parts, mixture.copies) }
-  while commonest(counts) is some(pair) { factoring.extract(pair, edit counts) }
+  loop {
+    (pairs, highest) = commonest(counts)
+    if pairs.is_empty() { break }
+
+    // Making a mix never takes a count above the highest, so one search serves every tie.
+    for pair in pairs {
+      if counts.get(pair) == highest { factoring.extract(pair, edit counts) }
+    }
+  }
 
   // What a mix saves is only known once the others have taken their parts of it.
   for mix in factoring.mixes() {
@@ -68,14 +76,16 @@ fn count_pairs(edit counts: PairCounts, parts: [Part], change: Int) {
   }
 }
 
-// Returns none if no two parts are together more than once.
-fn commonest(counts: PairCounts) -> (Part, Part)? {
-  var best: (Part, Part)? = none, highest = 1
+// Returns all the pairs that tie for the highest count, and that count. There are no such pairs if
+// no two parts are together more than once.
+fn commonest(counts: PairCounts) -> (List<(Part, Part)>, Int) {
+  var pairs = List<(Part, Part)>(), highest = 2
   for pair, count in counts {
-    if count > highest { (best, highest) = (pair, count) }
+    if count > highest { (pairs, highest) = ([], count) }
+    if count == highest { pairs.push(pair) }
   }
 
-  best
+  (pairs, highest)
 }
 
 fn Factoring.extract(edit self, pair: (Part, Part), edit counts: PairCounts) {
