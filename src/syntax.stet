@@ -70,10 +70,17 @@ fn Line.keyword(edit self) -> Keyword {
   fail @expected("an indented line of a recipe, or one of {choices}")
 }
 
-// Names may begin with a digit, since sample codes often do.
+// Names may begin with a digit, since sample codes often do. They can't begin with punctuation, so
+// none looks like the - of an empty well.
 fn is_name(word: Str) -> Bool {
-  unicode.nfc(word).chars
-    .all(c => unicode.is_letter(c) or unicode.is_digit(c) or c is '-' | '_' | '.' | '/' | '+')
+  for at, c in unicode.nfc(word).char_list() {
+    is_punctuation = c is '-' | '_' | '.' | '/' | '+'
+    if not (unicode.is_letter(c) or unicode.is_digit(c) or (is_punctuation and at > 0)) {
+      return false
+    }
+  }
+
+  true
 }
 
 pub fn Line.name(edit self) -> Text {

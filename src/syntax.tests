@@ -22,7 +22,7 @@ test "names are separated by commas" {
   expect line.names() == ["Rhône", "2027/03-a", "b_1.2"]
   expect line.end() fails Mistake { message: "expected the end of the line, but found 'with'", .. }
 
-  var wrong = line_of(each("a,", "a,,b", "a;b", "a\u{1b}", ""))
+  var wrong = line_of(each("a,", "a,,b", "a;b", "-", "a\u{1b}", ""))
   expect wrong.names() fails Mistake { .. }
 }
 
