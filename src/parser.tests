@@ -74,6 +74,9 @@ test "a recipe that can't fill a well is refused" {
 }
 
 test "a file has to ask for a well" {
+  expect parse(
+    "{heading.replace("sample weir", "ingredient weir")}\ntest all with trout"
+  ) fails Mistake { line: 8, message: "no sample is declared above" }
   expect mistake_in("") == "0: the file has no 'test' or 'blank' line, so it fills no well"
   expect mistake_in("test all with trout repeats 0")
     == "8: expected a number of repeats from 1 to 1536, but found '0'"

@@ -1,0 +1,27 @@
+#!/bin/sh
+# Fills the largest plate, with a different sample and a different recipe in every well.
+set -eu
+
+awk 'BEGIN {
+  print "plate 32 x 48 wells of 100 uL"
+  print "pipette P10 from 0.5 uL to 10 uL"
+  print "pipette P200 from 10 uL to 200 uL"
+  print "tubes of 1.5 mL unusable 10 uL"
+  print "spare 5%"
+  for (i = 0; i < 22; i++) print "ingredient i" i
+  for (well = 0; well < 1536; well++) {
+    print "sample s" well
+    print "recipe r" well
+    print "  sample 2 uL"
+    # Each bit of the number of the well chooses the volumes of two ingredients.
+    for (i = 0; i < 22; i++) print "  i" i, 1 + int(well / 2 ^ (i % 11)) % 2, "uL"
+    print "test s" well " with r" well
+  }
+}' > recipes
+
+"$PROGRAM" recipes > out 2> err
+test "$(grep -cE '^ *[0-9]+ +s[0-9]+ +[A-Z]+[0-9]+ +2 ' out)" = 1536
+grep -qE ' s1535 +AF48 ' out
+
+# With no premixing, there would be 23 transfers for each well.
+test "$(grep -cE ' P(10|200) +(new|same)' out)" -lt $((1536 * 6))

@@ -1,0 +1,30 @@
+#!/bin/sh
+# Runs the built program, $PROGRAM, on the example, and checks each exit code.
+set -eu
+examples=$(dirname "$0")/../examples
+
+expect_exit() {
+  expected=$1
+  shift
+  code=0
+  "$@" 2> err || code=$?
+  if [ "$code" != "$expected" ]; then
+    echo "$*: expected exit code $expected, but got $code: $(cat err)"
+    exit 1
+  fi
+}
+
+expect_exit 0 "$PROGRAM" "$examples/survey.recipe" > out
+diff "$examples/survey.plan" out
+test ! -s err
+
+sed 's/have 50 uL/have 12 uL/' "$examples/survey.recipe" > short
+expect_exit 1 "$PROGRAM" - < short > out
+grep -qF 'weir has 12 µL, but needs 13 µL' err
+test ! -s out
+
+expect_exit 2 "$PROGRAM" missing
+
+if [ -w /dev/full ]; then
+  expect_exit 3 "$PROGRAM" "$examples/survey.recipe" > /dev/full
+fi
