@@ -12,3 +12,27 @@
 3. A tip that has touched a sample never enters another sample or a shared ingredient.
 4. Blank controls never receive sample material, and no well receives another well's sample.
 5. Every stroke is within the limits of the pipette that makes it.
+
+## Other rules
+- Samples fill the plate row by row from A1, in the order of the file, a recipe at a time, with
+  repeats next to each other. Blanks take the last wells.
+- Mixes are made first, then the wells get their reagents, then the blanks get their stand-ins, and
+  then the samples go in, one sample at a time.
+- Recipes share a mix only for the ingredients that they have at the same volume.
+- A mix is made if it saves transfers, or if an ingredient is too small to measure without it. The
+  search is greedy, so it may miss the fewest transfers.
+- A tube of mix holds a whole number of portions. It's scaled up until every part can be measured,
+  and a mix that's too large for one tube is made in several.
+- `spare` applies to what wells draw from a mix, and not to stocks or to what other mixes draw.
+- A tube that's too short for the plan is reported, even if a plan with fewer mixes would fit it.
+- No dilution is planned. An ingredient that can't be measured even in a full tube of mix is
+  refused, and so is a sample's volume that no pipette can measure.
+- One transfer uses one pipette: the smallest of those that need the fewest strokes.
+- Names ignore case. They begin with a letter or a digit, and may also have `-`, `_`, `.`, `/` and
+  `+`. `all`, `blank` and `sample` can't be names.
+- `all` is the samples that are declared above its line.
+- A plate has at most 32 rows and 48 columns, a volume is at most 1000 mL, and a spare at most 100%.
+- Only a file's first mistake is reported, but all the tubes that are short are named together.
+- A sample that isn't tested, or a recipe that's used with no blank, gets a warning on standard
+  error. The plan is still printed.
+- A plate map that's wider than 100 characters is cut between columns.
