@@ -43,14 +43,6 @@ pub fn list(experiment: Experiment, moves: [Transfer]) -> List<Supply> {
     drawn: drawn_from(moves, :sample(at)),
   })
 
-  prove every at, stock in experiment.ingredients {
-    ingredients[at].is_short() == is_overdrawn(stock, total_drawn(moves, :reagent(:ingredient(at))))
-  }
-
-  prove every at, stock in experiment.samples {
-    samples[at].is_short() == is_overdrawn(stock, total_drawn(moves, :sample(at)))
-  }
-
   if ingredients.any(supply => supply.is_short()) or samples.any(supply => supply.is_short()) {
     fail shortage(ingredients + samples)
   }

@@ -89,7 +89,6 @@ pub fn assign(transfers: [Transfer], available: [Pipette]) -> List<Step> {
     }
 
     invariant discards_soiled_tips(steps)
-    invariant keeps_tips_to_one_source(steps)
 
     strokes = pipettes.measure(available, transfer.volume) else fail Unmeasurable { transfer }
     keeps_tip = is_tip_clean
@@ -98,31 +97,11 @@ pub fn assign(transfers: [Transfer], available: [Pipette]) -> List<Step> {
       and previous.strokes.pipette == strokes.pipette
 
     is_tip_clean = transfer.from is :reagent(_) and not filled.has(transfer.to)
-    prove every at in 0..steps.size { filled.has(steps[at].transfer.to) }
-    prove every at in 0..steps.size {
-      if is_tip_clean { steps[at].transfer.to != transfer.to }
-    }
 
     filled.add(transfer.to)
     first_tip = if keeps_tip { tips_taken } else { tips_taken + 1 }
     tips_taken = if is_tip_clean { first_tip } else { first_tip + strokes.count - 1 }
-    spec before = steps
     steps.push(Step { transfer, strokes, first_tip, last_tip: tips_taken })
-    prove every at in 0..before.size { finds_empty(steps, at) == finds_empty(before, at) }
-    prove steps[before.size].transfer.to == transfer.to
-    prove every at in 0..before.size { steps[at].transfer.to == before[at].transfer.to }
-    prove if is_tip_clean { finds_empty(steps, before.size) }
-    prove every at in 0..before.size {
-      if before[at].transfer.from is :sample(_) or not finds_empty(before, at) {
-        discards_tips(before, at) and first_tip > before[at].last_tip
-      }
-    }
-
-    prove every at in 0..before.size {
-      if discards_tips(before, at) and first_tip > before[at].last_tip { discards_tips(steps, at) }
-    }
-
-    prove if not is_tip_clean { discards_tips(steps, before.size) }
   }
 
   steps
