@@ -62,3 +62,13 @@ test "a sample in the wrong place is caught" {
 test "anything in an empty well, or off the plate, is caught" {
   expect not accepts(right + [Transfer { from: water, to: :well(each(1, 8)), volume: 1 }])
 }
+
+test "a draw from a mix that was never made is caught" {
+  expect not accepts([Transfer { from: mix, to: :well(0), volume: 10 }])
+}
+
+test "a share that would have to be rounded is caught" {
+  enough = with_mix_of(180, 120)
+  expect accepts(enough + [Transfer { from: mix, to: :mix(1), volume: 0.05 }])
+  expect not accepts(enough + [Transfer { from: mix, to: :mix(1), volume: 0.04 }])
+}

@@ -3,6 +3,7 @@ import ./audit
 import ./batches
 import ./experiment { Experiment }
 import ./layout { Reaction }
+import ./liquids
 import ./pipettes
 import ./supplies { Supply }
 import ./syntax { Mistake }
@@ -12,16 +13,35 @@ import ./volume
 
 pub data Plan { wells: List<Reaction?>, supplies: List<Supply>, steps: List<Step> }
 
+spec fn Plan.moves(self) -> [Transfer] { @steps.map(step => step.transfer) }
+
 pub fn compile(experiment: Experiment) -> Plan {
-  // The plan has passed its audit: each well gets exactly its recipe, and no mix is overdrawn.
+  // Each well ends with exactly its recipe, and no share of a mix is rounded on the way. This and
+  // the next two claims hold because of the audit, which stops a plan that would break them.
   claim if succeeds {
-    audit.passes(experiment, result.wells, result.steps.map(step => step.transfer))
+    liquids.fills_wells(experiment, result.wells, result.moves())
+      and liquids.shares_are_exact(result.moves())
+  }
+
+  // No mix is drawn below its unusable remainder, and no well or tube of mix overflows.
+  claim if succeeds {
+    liquids.overdraws_no_mix(experiment.equipment, result.moves())
+      and liquids.spills_nothing(experiment.equipment, result.wells.size, result.moves())
+  }
+
+  // A well tests its own sample and no other, and a blank has no trace of any.
+  claim if succeeds {
+    every well, assigned in result.wells {
+      every sample: Size {
+        if assigned is some(reaction) {
+          liquids.has_sample(result.moves(), well, sample) == (reaction.subject == :sample(sample))
+        }
+      }
+    }
   }
 
   // No ingredient or sample is drawn below its unusable remainder.
-  claim if succeeds {
-    supplies.overdraws_nothing(experiment, result.steps.map(step => step.transfer))
-  }
+  claim if succeeds { supplies.overdraws_nothing(experiment, result.moves()) }
 
   // A sample only goes in its own wells, so never in a blank.
   claim if succeeds {
