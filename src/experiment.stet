@@ -1,6 +1,6 @@
 // What a recipe file asks for. Ingredients, samples and recipes are known by their positions in an
 // Experiment's lists.
-import ./equipment { Equipment }
+import ./equipment { Equipment, max_wells }
 import ./volume { Amount, Volume }
 
 // The tube of an ingredient or a sample. If the file doesn't say what it `has`, the plan says how
@@ -16,8 +16,10 @@ pub data Recipe { name: Text, line: Int, doses: List<Dose>, sample_volume: Amoun
 // What fills a recipe's place for a sample. A blank names the ingredient that stands in for one.
 pub type Subject = sample(Size) | blank(Size)
 
+pub type Repeats = Int where 1 <= it <= max_wells
+
 // Asks for `repeats` wells of each subject with each recipe.
-pub data Request { subjects: List<Subject>, recipes: List<Size>, repeats: Int }
+pub data Request { subjects: List<Subject>, recipes: List<Size>, repeats: Repeats }
 
 pub data Experiment {
   equipment: Equipment,

@@ -1,14 +1,37 @@
 // Assigns wells. Samples fill the plate row by row from A1, and blanks take its last wells, to keep
 // them as far from splashes as the plate allows.
 import ./equipment { Plate }
-import ./experiment { Experiment, Subject }
+import ./experiment { Experiment, Request, Subject }
 import ./syntax { Mistake }
 
 // What one well is for.
 pub data Reaction { recipe: Size, subject: Subject }
 
+// The number of wells that a request asks for, of one subject with one recipe.
+spec fn asked_for(request: Request, reaction: Reaction) -> Int {
+  request.recipes.count_of(reaction.recipe) * request.subjects.count_of(reaction.subject)
+    * request.repeats
+}
+
+// Every subject has as many wells with each recipe as were asked for, which may be none.
+pub spec fn meets_requests(experiment: Experiment, wells: [Reaction?]) -> Bool {
+  wells.size == experiment.equipment.plate.rows * experiment.equipment.plate.columns
+    and every reaction: Reaction {
+      wells.count(well => well == reaction)
+        == experiment.requests.sum(request => asked_for(request, reaction))
+    }
+}
+
 // Returns every well of the plate, row by row. One that stays empty is none.
 pub fn assign(experiment: Experiment) -> List<Reaction?> {
+  claim if succeeds { meets_requests(experiment, result) }
+
+  // It's only refused if the plate is too small.
+  claim fails
+    == (experiment.requests.sum(
+      request => request.subjects.size * request.recipes.size * request.repeats
+    ) > experiment.equipment.plate.rows * experiment.equipment.plate.columns)
+
   // They're counted first, since a short file can ask for more than memory holds.
   plate = experiment.equipment.plate
   needed = experiment.requests.sum(
@@ -22,15 +45,48 @@ pub fn assign(experiment: Experiment) -> List<Reaction?> {
   }
 
   var reactions = List<Reaction>()
-  for request in experiment.requests {
-    for recipe in request.recipes {
-      for subject in request.subjects {
-        reactions.grow_by(request.repeats, Reaction { recipe, subject })
-      }
+  for at, request in experiment.requests {
+    invariant every reaction: Reaction {
+      reactions.count(other => other == reaction)
+        == experiment.requests[..at].sum(done => asked_for(done, reaction))
     }
+
+    reactions.append(reactions_of(request))
   }
 
   place(reactions, plate.size())
+}
+
+fn reactions_of(request: Request) -> List<Reaction> {
+  claim every reaction: Reaction {
+    result.count(other => other == reaction) == asked_for(request, reaction)
+  }
+
+  var reactions = List<Reaction>()
+  for row, recipe in request.recipes {
+    invariant every reaction: Reaction {
+      reactions.count(other => other == reaction)
+        == request.recipes[..row].count_of(reaction.recipe)
+          * request.subjects.count_of(reaction.subject) * request.repeats
+    }
+
+    spec before = reactions
+    for at, subject in request.subjects {
+      invariant every reaction: Reaction {
+        reactions.count(other => other == reaction)
+          == before.count(other => other == reaction)
+            + (if reaction.recipe == recipe {
+              request.subjects[..at].count_of(reaction.subject) * request.repeats
+            } else {
+              0
+            })
+      }
+
+      reactions.grow_by(request.repeats, Reaction { recipe, subject })
+    }
+  }
+
+  reactions
 }
 
 fn place(reactions: [Reaction], plate_size: Size) -> List<Reaction?> {

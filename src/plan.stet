@@ -16,6 +16,9 @@ pub data Plan { wells: List<Reaction?>, supplies: List<Supply>, steps: List<Step
 spec fn Plan.moves(self) -> [Transfer] { @steps.map(step => step.transfer) }
 
 pub fn compile(experiment: Experiment) -> Plan {
+  // Each request gets its wells, and no other well is used.
+  claim if succeeds { layout.meets_requests(experiment, result.wells) }
+
   // Each well ends with exactly its recipe, and no share of a mix is rounded on the way. This and
   // the next two claims hold because of the audit, which stops a plan that would break them.
   claim if succeeds {
