@@ -1,9 +1,10 @@
 // Reads a recipe file as an Experiment. A name has to be declared above the lines that use it.
 import unicode
+import ./drafts { Draft, Entry }
 import ./equipment
-import ./experiment { Dose, Experiment, Recipe, Request, Stock, Subject }
+import ./experiment { Experiment, Request, Stock, Subject }
 import ./syntax { Line, Mistake }
-import ./volume { Amount, Volume }
+import ./volume { Volume }
 
 table Kind   | noun: Str {
   ingredient | "an ingredient"
@@ -16,13 +17,6 @@ data Declaration { kind: Kind, index: Size, line: Int }
 // These would be mistaken for a word of the language, or for a label on the plate map.
 const reserved_names: List<Text> = ["all", "blank", "sample"]
 
-// One line of a recipe. It has no ingredient if it's the sample's. If it `tops_up`, its volume is
-// what the whole well comes to.
-data Entry { ingredient: Size?, volume: Amount, tops_up: Bool }
-
-// A recipe as it was written. One that's only a base for others needn't be able to fill a well.
-data Draft { name: Text, line: Int, entries: List<Entry> }
-
 type Parser {
   experiment: Experiment,
   names: Map<Text, Declaration> = Map(),
@@ -30,6 +24,11 @@ type Parser {
   // A recipe only joins the experiment when a request names it. This finds it there by its draft.
   used_drafts: Map<Size, Size> = Map(),
 }
+  claim every draft, recipe in @used_drafts {
+    draft < @drafts.size
+      and recipe < @experiment.recipes.size
+      and @drafts[draft].describes(@experiment.recipes[recipe])
+  }
 
 pub fn parse(text: Str) -> Experiment {
   statements = syntax.statements(text)
@@ -117,15 +116,9 @@ fn Parser.read_recipe(edit self, take heading: Line, body: [Line]) {
     entries.push(entry)
   }
 
-  entries.append(
-    inherited.filter(base => not entries.any(own => own.ingredient == base.ingredient))
-  )
-  if entries.count(entry => entry.tops_up) > 1 {
-    fail heading.mistake("only one line of a recipe can top it up with 'to'")
-  }
-
+  draft = Draft.new(name, heading.number, entries, inherited)
   @declare(heading, name, :recipe, @drafts.size)
-  @drafts.push(Draft { name, line: heading.number, entries })
+  @drafts.push(draft)
 }
 
 // Returns the lines of the recipe that's named after 'from', if there is one.
@@ -147,37 +140,6 @@ fn Parser.read_entry(self, take line: Line) -> Entry {
   entry = Entry { ingredient, volume: line.amount(), tops_up }
   line.end()
   entry
-}
-
-fn Draft.mistake(self, message: Str) -> Mistake {
-  Mistake { line: @line, message: "recipe '{@name}' {message}" }
-}
-
-// Works out the line that tops the recipe up, and checks that a well can be made from it.
-fn Draft.finish(self, well_capacity: Amount) -> Recipe {
-  fixed: Volume = @entries.filter(entry => not entry.tops_up).sum(entry => entry.volume)
-  total: Volume = @entries.first_where(entry => entry.tops_up)?.volume else fixed
-  if fixed > total {
-    fail @mistake("has {volume.show(fixed)} before it's topped up to {volume.show(total)}")
-  }
-
-  if total > well_capacity {
-    fail @mistake("comes to {volume.show(total)}, but a well holds {volume.show(well_capacity)}")
-  }
-
-  var doses = List<Dose>(), for_sample: Amount? = none
-  for entry in @entries {
-    needed: Volume = if entry.tops_up { total - fixed } else { entry.volume }
-    if needed == 0 { continue }
-    if entry.ingredient is some(ingredient) {
-      doses.push(Dose { ingredient, volume: needed })
-    } else {
-      for_sample = needed
-    }
-  }
-
-  sample_volume = for_sample else fail @mistake("needs a line such as 'sample 2 uL'")
-  Recipe { name: @name, line: @line, doses, sample_volume }
 }
 
 fn Parser.read_test(edit self, take line: Line) {
@@ -209,7 +171,7 @@ fn Parser.read_list(self, edit line: Line, kind: Kind) -> List<Size> {
 // Reads what follows the subjects of a test or a blank.
 fn Parser.read_request(edit self, take line: Line, take subjects: List<Subject>) {
   line.skip("with")
-  drafts = @read_list(edit line, :recipe)
+  named = @read_list(edit line, :recipe)
   repeats = if line.accept("repeats") {
     line.count("a number of repeats", 1, equipment.max_wells)
   } else {
@@ -217,11 +179,17 @@ fn Parser.read_request(edit self, take line: Line, take subjects: List<Subject>)
   }
 
   line.end()
-  recipes = drafts.map(draft => @use_recipe(draft))
+  recipes = named.map(draft => @use_recipe(draft))
   @experiment.requests.push(Request { subjects, recipes, repeats })
 }
 
 fn Parser.use_recipe(edit self, draft: Size) -> Size {
+  claim if succeeds {
+    draft < @drafts.size
+      and result < @experiment.recipes.size
+      and @drafts[draft].describes(@experiment.recipes[result])
+  }
+
   if @used_drafts.get(draft) is some(recipe) { return recipe }
 
   recipe = @experiment.recipes.size

@@ -1,3 +1,5 @@
+import ./experiment { Dose, Recipe }
+
 // The lines that a test adds to this begin at line 8.
 const heading: Str = """
   plate 8 x 12 wells of 50 uL
