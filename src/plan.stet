@@ -46,6 +46,12 @@ pub fn compile(experiment: Experiment) -> Plan {
   // No ingredient or sample is drawn below its unusable remainder.
   claim if succeeds { supplies.overdraws_nothing(experiment, result.moves()) }
 
+  // Nor is one that starts with the amount that the plan says it needs, and no less would do.
+  claim if succeeds {
+    supplies.covers_every_draw(result.supplies, experiment, result.moves())
+      and supplies.lists_nothing_else(result.supplies, experiment, result.moves())
+  }
+
   // A sample only goes in its own wells, so never in a blank.
   claim if succeeds {
     every step in result.steps { transfers.keeps_samples_apart(step.transfer, result.wells) }

@@ -28,7 +28,7 @@ fn supply_list(supplies: [Supply]) -> Text {
       supply.stock.name,
       volume.digits(supply.drawn),
       volume.digits(supply.stock.unusable),
-      volume.digits(supply.needed()),
+      volume.digits(supply.needed),
       if supply.stock.has is some(has) { volume.digits(has) } else { "-" },
     ])
   }

@@ -4,11 +4,12 @@ import ./syntax { Mistake }
 import ./transfers { Source, Transfer }
 import ./volume { Volume }
 
-// A tube that the plan draws from, and how much it draws in all.
-pub data Supply { stock: Stock, drawn: Volume }
+// A tube that the plan draws from, how much it draws in all, and the least that it can start with.
+pub data Supply { stock: Stock, drawn: Volume, needed: Volume }
 
-// The least that the tube can start with.
-pub fn Supply.needed(self) -> Volume { @drawn + @stock.unusable }
+fn Supply.new(stock: Stock, drawn: Volume) -> Supply {
+  Supply { stock, drawn, needed: drawn + stock.unusable }
+}
 
 // The total that's drawn from a tube, in hundredths of a microliter.
 spec fn total_drawn(moves: [Transfer], source: Source) -> Int {
@@ -29,19 +30,56 @@ pub spec fn overdraws_nothing(experiment: Experiment, moves: [Transfer]) -> Bool
     }
 }
 
+// Whether a tube that starts with what's `needed` is left with just its unusable remainder.
+spec fn is_just_enough(supply: Supply, stock: Stock, drawn: Int) -> Bool {
+  supply.stock == stock
+    and supply.drawn.units == drawn
+    and supply.needed.units - drawn == stock.unusable.units
+}
+
+// Whether or not its contents are given, each tube that's drawn from is listed with what it needs.
+pub spec fn covers_every_draw(listed: [Supply], experiment: Experiment, moves: [Transfer]) -> Bool {
+  (every at, stock in experiment.ingredients {
+    drawn = total_drawn(moves, :reagent(:ingredient(at)))
+    drawn == 0 or any supply in listed { is_just_enough(supply, stock, drawn) }
+  })
+    and every at, stock in experiment.samples {
+      drawn = total_drawn(moves, :sample(at))
+      drawn == 0 or any supply in listed { is_just_enough(supply, stock, drawn) }
+    }
+}
+
+// Each line of the list is right for one of the experiment's tubes.
+pub spec fn lists_nothing_else(
+  listed: [Supply],
+  experiment: Experiment,
+  moves: [Transfer],
+) -> Bool {
+  every supply in listed {
+    (any at, stock in experiment.ingredients {
+      is_just_enough(supply, stock, total_drawn(moves, :reagent(:ingredient(at))))
+    })
+      or any at, stock in experiment.samples {
+        is_just_enough(supply, stock, total_drawn(moves, :sample(at)))
+      }
+  }
+}
+
 // Lists the tubes that are drawn from. If any are short, it fails and names them all.
 pub fn list(experiment: Experiment, moves: [Transfer]) -> List<Supply> {
   claim succeeds == overdraws_nothing(experiment, moves)
+  claim if succeeds { covers_every_draw(result, experiment, moves) }
+  claim if succeeds { lists_nothing_else(result, experiment, moves) }
 
-  ingredients = List.filled_by(experiment.ingredients.size, at => Supply {
-    stock: experiment.ingredients[at],
-    drawn: drawn_from(moves, :reagent(:ingredient(at))),
-  })
+  ingredients = List.filled_by(
+    experiment.ingredients.size,
+    at => Supply(experiment.ingredients[at], drawn_from(moves, :reagent(:ingredient(at)))),
+  )
 
-  samples = List.filled_by(experiment.samples.size, at => Supply {
-    stock: experiment.samples[at],
-    drawn: drawn_from(moves, :sample(at)),
-  })
+  samples = List.filled_by(
+    experiment.samples.size,
+    at => Supply(experiment.samples[at], drawn_from(moves, :sample(at))),
+  )
 
   if ingredients.any(supply => supply.is_short()) or samples.any(supply => supply.is_short()) {
     fail shortage(ingredients + samples)
@@ -61,14 +99,14 @@ fn drawn_from(moves: [Transfer], source: Source) -> Volume {
   drawn
 }
 
-fn Supply.is_short(self) -> Bool { @drawn > 0 and @stock.has is some(has) and has < @needed() }
+fn Supply.is_short(self) -> Bool { @drawn > 0 and @stock.has is some(has) and has < @needed }
 
 fn shortage(supplies: [Supply]) -> Mistake {
   var message = "there isn't enough in these tubes:"
   for supply in supplies {
     if supply.is_short() and supply.stock.has is some(has) {
       message.add("\n  {supply.stock.name} has {volume.show(has)}")
-      message.add(", but needs {volume.show(supply.needed())}")
+      message.add(", but needs {volume.show(supply.needed)}")
       message.add(
         " ({volume.show(supply.drawn)} drawn, {volume.show(supply.stock.unusable)} unusable)"
       )

@@ -12,7 +12,7 @@ fn supplies_with(dye: Str, mill: Str) -> List<Supply> {
 }
 
 test "only the tubes that are drawn from are needed, each with its unusable remainder" {
-  expect supplies_with("", "unusable 0.5 uL").map(supply => (supply.stock.name, supply.needed()))
+  expect supplies_with("", "unusable 0.5 uL").map(supply => (supply.stock.name, supply.needed))
     == [("dye", 16), ("mill", 2.5)]
 }
 
