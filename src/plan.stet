@@ -11,7 +11,13 @@ import ./tips { Step }
 import ./transfers { Source, Transfer }
 import ./volume
 
-pub data Plan { wells: List<Reaction?>, supplies: List<Supply>, steps: List<Step> }
+pub data Plan {
+  wells: List<Reaction?>,
+  supplies: List<Supply>,
+  steps: List<Step>,
+  // One for each pipette.
+  tip_counts: List<Int>,
+}
 
 spec fn Plan.moves(self) -> [Transfer] { @steps.map(step => step.transfer) }
 
@@ -63,6 +69,12 @@ pub fn compile(experiment: Experiment) -> Plan {
     tips.discards_soiled_tips(result.steps) and tips.keeps_tips_to_one_source(result.steps)
   }
 
+  // Each pipette's tip count is the number of tips that its steps use.
+  claim if succeeds {
+    result.tip_counts.size == experiment.equipment.pipettes.size
+      and tips.counts_every_tip(result.tip_counts, result.steps)
+  }
+
   // Each step's strokes add up to its volume, and are within their pipette's limits.
   claim if succeeds {
     every step in result.steps {
@@ -78,7 +90,8 @@ pub fn compile(experiment: Experiment) -> Plan {
     fail unmeasurable(experiment, wells, e.transfer)
   }
 
-  Plan { wells, supplies: supplies.list(experiment, moves), steps }
+  tip_counts = tips.count(steps, experiment.equipment.pipettes.size)
+  Plan { wells, supplies: supplies.list(experiment, moves), steps, tip_counts }
 }
 
 fn unmeasurable(experiment: Experiment, wells: [Reaction?], transfer: Transfer) -> Mistake {

@@ -15,7 +15,7 @@ pub fn text(experiment: Experiment, plan: Plan) -> Text {
     "PLATE MAP\n{plate_map.draw(experiment, plan.wells)}",
     "SUPPLIES (µL)\n{supply_list(plan.supplies)}",
     "TRANSFERS\n{transfer_list(experiment, plan.steps)}",
-    "TIPS\n{tip_count(experiment, plan.steps)}",
+    "TIPS\n{tip_count(experiment, plan.tip_counts)}",
   ]
 
   sections.join("\n")
@@ -109,11 +109,9 @@ fn strokes_text(strokes: Strokes) -> Text {
   "{strokes.larger} x {volume.digits(strokes.each + Volume.units(1))} + {usual}"
 }
 
-fn tip_count(experiment: Experiment, steps: [Step]) -> Text {
-  available = experiment.equipment.pipettes
-  counts = tips.count(steps, available.size)
+fn tip_count(experiment: Experiment, counts: [Int]) -> Text {
   var rows = List<List<Text>>()
-  for at, pipette in available { rows.push([pipette.name, "{counts[at]}"]) }
+  for at, pipette in experiment.equipment.pipettes { rows.push([pipette.name, "{counts[at]}"]) }
   rows.push(["In all", "{counts.sum()}"])
   unicode.format_table(rows, [:left, :right])
 }

@@ -2,6 +2,8 @@
 //
 // A tip is taken to touch everything in the tube that it draws from, and everything in the tube or
 // well that it empties into. So it's only used again after it has put a reagent in an empty one.
+part proofs/tips
+
 import ./pipettes { Pipette, Strokes }
 import ./transfers { Target, Transfer }
 
@@ -63,7 +65,43 @@ pub spec fn keeps_tips_to_one_source(steps: [Step]) -> Bool {
   }
 }
 
+// The number of the last tip that's taken.
+pub spec fn last_taken(steps: [Step]) -> Int { steps.last()?.last_tip else 0 }
+
+// Each step starts with the next tip, or else keeps the one that's on its pipette.
+pub spec fn takes_tips_in_order(steps: [Step]) -> Bool {
+  every at, step in steps {
+    before = if at == 0 { 0 } else { steps[at - 1].last_tip }
+    is_kept =
+      at > 0 and step.first_tip == before and steps[at - 1].strokes.pipette == step.strokes.pipette
+    1 <= step.first_tip <= step.last_tip and (is_kept or step.first_tip == before + 1)
+  }
+}
+
+spec fn is_used_on(steps: [Step], pipette: Int, tip: Int) -> Bool {
+  any step in steps {
+    step.strokes.pipette == pipette and step.first_tip <= tip <= step.last_tip
+  }
+}
+
+// Each pipette's count is the number of different tips that its steps use, and the counts add up to
+// all the tips that are taken.
+pub spec fn counts_every_tip(counts: [Int], steps: [Step]) -> Bool {
+  (every step in steps { 1 <= step.first_tip <= step.last_tip <= last_taken(steps) })
+    and counts.sum() == last_taken(steps)
+    and every pipette, counted in counts {
+      counted == used_among(steps, pipette, last_taken(steps))
+    }
+}
+
+// How many of the tips from 1 to `last` are used on a pipette.
+spec fn used_among(steps: [Step], pipette: Int, last: Int) -> Int {
+  if last <= 0 { return 0 }
+  used_among(steps, pipette, last - 1) + (if is_used_on(steps, pipette, last) { 1 } else { 0 })
+}
+
 pub fn assign(transfers: [Transfer], available: [Pipette]) -> List<Step> {
+  claim if succeeds { takes_tips_in_order(result) }
   claim if succeeds { result.map(step => step.transfer) == transfers }
   claim if succeeds { discards_sample_tips(result) }
   claim if succeeds {
@@ -89,6 +127,7 @@ pub fn assign(transfers: [Transfer], available: [Pipette]) -> List<Step> {
     }
 
     invariant discards_soiled_tips(steps)
+    invariant takes_tips_in_order(steps) and tips_taken == last_taken(steps)
 
     strokes = pipettes.measure(available, transfer.volume) else fail Unmeasurable { transfer }
     keeps_tip = is_tip_clean
@@ -109,8 +148,23 @@ pub fn assign(transfers: [Transfer], available: [Pipette]) -> List<Step> {
 
 // The number of tips that each pipette takes.
 pub fn count(steps: [Step], pipette_count: Size) -> List<Int> {
+  proved require takes_tips_in_order(steps)
+  claim result.size == pipette_count and counts_every_tip(result, steps)
+
+  proof never_goes_back(steps)
   var counts = List.filled(pipette_count, 0), tips_taken = 0
-  for step in steps {
+  for at, step in steps {
+    invariant tips_taken == last_taken(steps[..at]) and counts.sum() == tips_taken
+    invariant every pipette, counted in counts { counted == used_among(steps, pipette, tips_taken) }
+
+    prove every pipette in 0..pipette_count {
+      used_among(steps, pipette, step.last_tip)
+        == used_among(steps, pipette, tips_taken)
+          + (if pipette == step.strokes.pipette { step.last_tip - tips_taken } else { 0 })
+    } by {
+      adds_its_new_tips(steps, at, pipette, step.last_tip)
+    }
+
     counts[step.strokes.pipette] += step.last_tip - tips_taken
     tips_taken = step.last_tip
   }
