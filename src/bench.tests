@@ -114,6 +114,16 @@ fn Bench.do_step(edit self, step: [Str], being_made: Str, lab: Lab) {
   }
 
   expect strokes.sum() == hundredths(volume)
+
+  // No pipette could do it in fewer strokes, and no smaller one in as many.
+  for _, (least, most) in lab.pipettes {
+    for count in 1..=strokes.size {
+      if least * count <= hundredths(volume) <= most * count {
+        expect count == strokes.size and lab.pipettes[pipette].1 <= most
+      }
+    }
+  }
+
   for at, stroke in strokes {
     is_new = if at == 0 { tip.starts_with("new") } else { tip.ends_with("new each stroke") }
     if is_new {

@@ -45,6 +45,15 @@ pub fn measure(pipettes: [Pipette], volume: Amount) -> Strokes? {
     }
   }
 
+  // No smaller pipette could do it in as few.
+  claim if result is some(strokes) {
+    every pipette in pipettes {
+      if can_total(pipette, strokes.count, volume) {
+        pipettes[strokes.pipette].most <= pipette.most
+      }
+    }
+  }
+
   var best: Strokes? = none
   for at, pipette in pipettes {
     count = pipette.fewest_strokes(volume) else continue

@@ -12,6 +12,14 @@ pub table Kit | least: Int | most: Int | other_least: Int | other_most: Int | tu
   fixed       | 100 | 100  | 250  | 250   | 50000  | 300
 }
 
+// The pipettes that a lab may have beside its kit's two.
+pub table Model | least: Int | most: Int {
+  p20           | 200        | 2000
+  p2            | 20         | 200
+  p1000         | 10000      | 100000
+  fixed5        | 500        | 500
+}
+
 pub table Measure | hundredths: Int {
   one             | 100
   large           | 1000
@@ -34,7 +42,21 @@ pub data Variation {
   wells: List<(Subject, Repeats)>,
 }
 
-pub data Survey { kit: Kit, spare: Spare, base: Doses, variations: List<Variation> }
+pub data Survey {
+  kit: Kit,
+  more_pipettes: List<Model> = [],
+  spare: Spare,
+  base: Doses,
+  variations: List<Variation>,
+}
+
+fn Survey.pipettes(self) -> Map<Text, (Int, Int)> {
+  var pipettes = Map<Text, (Int, Int)>()
+  pipettes["small"] = (@kit.least, @kit.most)
+  pipettes["large"] = (@kit.other_least, @kit.other_most)
+  for model in @more_pipettes { pipettes["{model.name}"] = (model.least, model.most) }
+  pipettes
+}
 
 fn microliters(hundredths: Int) -> Text { "{hundredths / 100}.{(hundredths % 100).zero_pad(2)} uL" }
 
@@ -45,10 +67,11 @@ fn lines_of(doses: Doses) -> Text {
 }
 
 pub fn Survey.source(self) -> Text {
+  pipettes = @pipettes()
+    .map((name, (least, most)) => "pipette {name} from {microliters(least)} to {microliters(most)}")
   var text = """
     plate 16 x 24 wells of 100 uL
-    pipette small from {microliters(@kit.least)} to {microliters(@kit.most)}
-    pipette large from {microliters(@kit.other_least)} to {microliters(@kit.other_most)}
+    {pipettes.join("\n")}
     tubes of {microliters(@kit.tube)} unusable {microliters(@kit.unusable)}
     spare {@spare}%
     ingredient water, buffer, enzyme, primer, probe, dye
@@ -73,10 +96,7 @@ pub fn Survey.source(self) -> Text {
 
 pub fn Survey.lab(self) -> Lab {
   Lab {
-    pipettes: Map.of_pairs([
-      ("small", (@kit.least, @kit.most)),
-      ("large", (@kit.other_least, @kit.other_most)),
-    ]),
+    pipettes: @pipettes(),
     tube_capacity: @kit.tube,
     unusable: @kit.unusable,
     spare_percent: @spare,
