@@ -2,7 +2,7 @@
 import server/scenarios { CommandResult, run_command, write_file }
 import ./bench
 import ./examples
-import ./surveys { Survey }
+import ./surveys { Request, Survey }
 
 fn with_tool(scene: fn()) { scenarios.run(main, autostart: false, scene) }
 
@@ -54,7 +54,7 @@ fn check_survey(survey: Survey) {
   output = compile(survey.source()) catch mistake {
     if wanted.is_empty() {
       expect mistake.message.ends_with("it fills no well")
-    } else if wanted.size > 384 {
+    } else if wanted.size > surveys.plate_size {
       expect mistake.message == "{wanted.size} wells are needed, but the plate has 384"
     } else {
       expect mistake.message.starts_with("no pipette can measure") and not survey.is_measurable()
@@ -65,9 +65,9 @@ fn check_survey(survey: Survey) {
 
   finished = bench.follow(output.report, survey.lab())
   map = bench.read_map(output.report)
-  expect map.values().sorted() == wanted.map(well => well.label).sorted()
-  contents = Map.of(wanted, well => (well.label, well.contents))
-  for well, label in map { expect finished.vessels[well].holds_exactly(contents[label]) }
+  plate = surveys.plate_of(wanted)
+  expect map == Map.of_pairs(plate.map((name, well) => (name, well.label())))
+  for name, well in plate { expect finished.vessels[name].holds_exactly(well.contents()) }
 
   // No other well was touched, and each supply was only just enough.
   for name, vessel in finished.vessels {
@@ -83,17 +83,16 @@ test "following a printed plan keeps every rule, and gives each well its recipe"
 
 // Generated surveys are seldom this large or this alike, so they seldom nest mixes or fill tubes.
 test "the same holds for a full plate of nested mixes, with each kit" {
-  wells: List<(surveys.Subject, surveys.Repeats)> = [
-    (:weir, 6),
-    (:ford, 6),
-    (:mill, 6),
-    (:blank, 6),
+  requests: List<Request> = [
+    Request { subjects: :all, repeats: 6 },
+    Request { subjects: :blanks(:water, []), repeats: 6 },
   ]
+
   var variations = List<surveys.Variation>()
   for probe in [surveys.Measure.one, :usual, :large, each(surveys.Measure.odd, :tiny)] {
     for at, dye in [surveys.Measure.one, :usual, :large, :odd] {
       changes: surveys.Doses = [(:probe, probe), (:dye, dye)]
-      variations.push(surveys.Variation { follows_last: at > 0, changes, sample: :usual, wells })
+      variations.push(surveys.Variation { follows_last: at > 0, changes, sample: :usual, requests })
     }
   }
 

@@ -1,6 +1,10 @@
 // Generated surveys, with what their plates should end up holding.
 import ./bench { Lab }
 
+const rows = 16
+const columns = 24
+pub const plate_size = rows * columns
+
 // Some of these make premixing hard. Volumes are in hundredths of a microliter.
 pub table Kit | least: Int | most: Int | other_least: Int | other_most: Int | tube: Int
     | unusable: Int {
@@ -29,18 +33,43 @@ pub table Measure | hundredths: Int {
 }
 
 pub type Ingredient = water | buffer | enzyme | primer | probe | dye
-pub type Subject = weir | ford | mill | blank
+pub type Sample = weir | ford | mill
 pub type Repeats = Int where 1 <= it <= 6
 pub type Spare = Int where 0 <= it <= 30
 pub type Doses = List<(Ingredient, Measure)>
 
-// Each recipe changes a few lines of a common base, or of the recipe before it.
-pub data Variation {
-  follows_last: Bool,
-  changes: Doses,
-  sample: Measure,
-  wells: List<(Subject, Repeats)>,
+// The names on a `test` line or a `blank` line. Each list is its first name and then the others.
+pub type Subjects = samples(Sample, List<Sample>) | all | blanks(Ingredient, List<Ingredient>)
+
+// Asks for wells of the recipe that it follows, and of those that are `also` this far above that.
+pub data Request { subjects: Subjects, also: List<Distance> = [], repeats: Repeats }
+pub type Distance = Int where 1 <= it <= 3
+
+fn Subjects.names(self) -> List<Text> {
+  match self {
+    :samples(first, others) => Set.of([first] + others).map(sample => "{sample.name}")
+    :all => Sample.all.map(sample => "{sample.name}")
+    :blanks(first, others) => Set.of([first] + others).map(stand_in => "{stand_in.name}")
+  }
 }
+
+fn Request.recipes(self, follows: Int) -> List<Int> {
+  [follows] + Set.of(@also).map(distance => follows - distance).filter(recipe => recipe >= 0)
+}
+
+fn Request.line(self, follows: Int) -> Text {
+  subjects = match @subjects {
+    :samples(_, _) => "test {@subjects.names().join(", ")}"
+    :all => "test all"
+    :blanks(_, _) => "blank {@subjects.names().join(", ")}"
+  }
+
+  recipes = @recipes(follows).map(recipe => "r{recipe}").join(", ")
+  "{subjects} with {recipes}{if @repeats > 1 { " repeats {@repeats}" } else { "" }}\n"
+}
+
+// Each recipe changes a few lines of a common base, or of the recipe before it.
+pub data Variation { follows_last: Bool, changes: Doses, sample: Measure, requests: List<Request> }
 
 pub data Survey {
   kit: Kit,
@@ -70,7 +99,7 @@ pub fn Survey.source(self) -> Text {
   pipettes = @pipettes()
     .map((name, (least, most)) => "pipette {name} from {microliters(least)} to {microliters(most)}")
   var text = """
-    plate 16 x 24 wells of 100 uL
+    plate {rows} x {columns} wells of 100 uL
     {pipettes.join("\n")}
     tubes of {microliters(@kit.tube)} unusable {microliters(@kit.unusable)}
     spare {@spare}%
@@ -85,13 +114,11 @@ pub fn Survey.source(self) -> Text {
       "recipe r{at} from {if variation.follows_last and at > 0 { "r{at - 1}" } else { "base" }}\n"
     )
     text.add("{lines_of(variation.changes)}  sample {microliters(variation.sample.hundredths)}\n")
-    for (subject, repeats) in variation.wells {
-      start = if subject == :blank { "blank water" } else { "test {subject.name}" }
-      text.add("{start} with r{at} repeats {repeats}\n")
-    }
+    for request in variation.requests { text.add(request.line(follows: at)) }
   }
 
-  text
+  // It's too late to be one of `all`.
+  text + "sample late\n"
 }
 
 pub fn Survey.lab(self) -> Lab {
@@ -104,37 +131,76 @@ pub fn Survey.lab(self) -> Lab {
   }
 }
 
-// `transfers` is the volumes that would be pipetted with no premixing.
-pub data WantedWell { label: (Text, Text), contents: Map<Text, Int>, transfers: List<Int> }
+// The volumes for one well.
+pub data Recipe { name: Text, doses: Map<Text, Int>, sample: Int }
 
-pub fn Survey.wanted_wells(self) -> List<WantedWell> {
-  var wanted = List<WantedWell>(), doses = copy @base
+pub fn Survey.recipes(self) -> List<Recipe> {
+  var recipes = List<Recipe>(), doses = copy @base
   for at, variation in @variations {
     if not variation.follows_last { doses = @base }
     doses.extend(variation.changes)
-    for (subject, repeats) in variation.wells {
-      var contents =
-        Map.of(doses, ((ingredient, measure)) => ("{ingredient.name}", measure.hundredths))
-      transfers = contents.values() + [variation.sample.hundredths]
-      contents.get_or_insert(
-        if subject == :blank { "water" } else { subject.name },
-        0,
-      ) += variation.sample.hundredths
-      label = (if subject == :blank { "BLANK" } else { "{subject.name}" }, "r{at}")
-      wanted.grow_by(repeats, WantedWell { label, contents, transfers })
+    recipes.push(Recipe {
+      name: "r{at}",
+      doses: Map.of(doses, ((ingredient, measure)) => ("{ingredient.name}", measure.hundredths)),
+      sample: variation.sample.hundredths,
+    })
+  }
+
+  recipes
+}
+
+// A blank's subject is its stand-in.
+pub data WantedWell { recipe: Recipe, subject: Text, is_blank: Bool }
+
+// What the plate map shows.
+pub fn WantedWell.label(self) -> (Text, Text) {
+  (if @is_blank { "BLANK" } else { @subject }, @recipe.name)
+}
+
+pub fn WantedWell.contents(self) -> Map<Text, Int> {
+  var contents = copy @recipe.doses
+  contents.get_or_insert(@subject, 0) += @recipe.sample
+  contents
+}
+
+// They're in the order of the file.
+pub fn Survey.wanted_wells(self) -> List<WantedWell> {
+  recipes = @recipes()
+  var wanted = List<WantedWell>()
+  for at, variation in @variations {
+    for request in variation.requests {
+      is_blank = request.subjects is :blanks(_, _)
+      for recipe in request.recipes(follows: at) {
+        for subject in request.subjects.names() {
+          wanted.grow_by(request.repeats, WantedWell { recipe: recipes[recipe], subject, is_blank })
+        }
+      }
     }
   }
 
   wanted
 }
 
+// Puts the samples in the first wells and the blanks in the last, and names each well.
+pub fn plate_of(wanted: [WantedWell]) -> Map<Text, WantedWell> {
+  blanks = wanted.filter(well => well.is_blank)
+  var plate = Map<Text, WantedWell>()
+  for at, well in wanted.filter(well => not well.is_blank) { plate[well_name(at)] = well }
+  for at, well in blanks { plate[well_name(plate_size - blanks.size + at)] = well }
+  plate
+}
+
+fn well_name(at: Int) -> Text { "{Char('A' + u8(at / columns))}{at % columns + 1}" }
+
 // Whether the plate could be filled with no mixes at all.
 pub fn Survey.is_measurable(self) -> Bool {
   pipettes = @lab().pipettes.values()
   @wanted_wells()
     .all(
-      well => well.transfers.all(volume => pipettes.any(((least, most)) => any count in 1..volume {
-        least * count <= volume <= most * count
-      }))
+      well => (well.recipe.doses.values() + [well.recipe.sample]).all(
+        volume => pipettes.any(((least, most)) => any count in 1..volume {
+          least * count <= volume <= most * count
+        })
+      )
     )
 }
