@@ -48,18 +48,21 @@ test "warnings go to standard error, and don't stop the plan" with scenarios {
   })
 }
 
+fn refusal(survey: Survey) -> Text? {
+  _ = compile(survey.source()) catch mistake { return mistake.message }
+  none
+}
+
 // Follows a survey's printed plan, and compares the plate with what the survey asked for.
 fn check_survey(survey: Survey) {
   wanted = survey.wanted_wells()
-  output = compile(survey.source()) catch mistake {
-    if wanted.is_empty() {
-      expect mistake.message.ends_with("it fills no well")
-    } else if wanted.size > surveys.plate_size {
-      expect mistake.message == "{wanted.size} wells are needed, but the plate has 384"
-    } else {
-      expect mistake.message.starts_with("no pipette can measure") and not survey.is_measurable()
-    }
+  if surveys.mistake_in(wanted) is some(expected) {
+    expect refusal(survey) == expected
+    return
+  }
 
+  output = compile(survey.source()) catch mistake {
+    expect mistake.message.starts_with("no pipette can measure") and not survey.is_measurable()
     return
   }
 

@@ -4,6 +4,7 @@ import ./bench { Lab }
 const rows = 16
 const columns = 24
 pub const plate_size = rows * columns
+const well_capacity = 10000
 
 // Some of these make premixing hard. Volumes are in hundredths of a microliter.
 pub table Kit | least: Int | most: Int | other_least: Int | other_most: Int | tube: Int
@@ -30,6 +31,15 @@ pub table Measure | hundredths: Int {
   odd             | 251
   usual           | 250
   tiny            | 5
+}
+
+// What a well is topped up to. Measures often add up to just `snug`, or to more.
+pub table Total | hundredths: Int {
+  usual         | 5000
+  snug          | 1250
+  odd           | 3333
+  full          | 10000
+  too_much      | 10001
 }
 
 pub type Ingredient = water | buffer | enzyme | primer | probe | dye
@@ -69,13 +79,22 @@ fn Request.line(self, follows: Int) -> Text {
 }
 
 // Each recipe changes a few lines of a common base, or of the recipe before it.
-pub data Variation { follows_last: Bool, changes: Doses, sample: Measure, requests: List<Request> }
+pub data Variation {
+  follows_last: Bool,
+  changes: Doses,
+  sample: Measure,
+  total: Total? = none,
+  requests: List<Request>,
+}
 
 pub data Survey {
   kit: Kit,
   more_pipettes: List<Model> = [],
   spare: Spare,
+  // What tops up a recipe that has a total. If it's none, the sample does.
+  filler: Ingredient? = :water,
   base: Doses,
+  base_total: Total? = none,
   variations: List<Variation>,
 }
 
@@ -89,9 +108,38 @@ fn Survey.pipettes(self) -> Map<Text, (Int, Int)> {
 
 fn microliters(hundredths: Int) -> Text { "{hundredths / 100}.{(hundredths % 100).zero_pad(2)} uL" }
 
-fn lines_of(doses: Doses) -> Text {
-  Map.of_pairs(doses)
-    .map((ingredient, measure) => "  {ingredient.name} {microliters(measure.hundredths)}\n")
+data Line { hundredths: Int, tops_up: Bool = false }
+
+// A recipe's lines, by their first words.
+type Lines = Map<Text, Line>
+
+fn Survey.lines(self, doses: Doses, sample: Measure?, total: Total?) -> Lines {
+  var lines = Map.of(
+    doses,
+    ((ingredient, measure)) => ("{ingredient.name}", Line { hundredths: measure.hundredths }),
+  )
+  if sample is some(measure) { lines["sample"] = Line { hundredths: measure.hundredths } }
+  if total is some(whole) {
+    lines["{@filler?.name else "sample"}"] = Line { hundredths: whole.hundredths, tops_up: true }
+  }
+
+  lines
+}
+
+fn Survey.base_lines(self) -> Lines { @lines(@base, none, @base_total) }
+
+fn Survey.own_lines(self, variation: Variation) -> Lines {
+  @lines(variation.changes, variation.sample, variation.total)
+}
+
+fn text_of(lines: Lines) -> Text {
+  lines
+    .map(
+      (
+        name,
+        line,
+      ) => "  {name} {if line.tops_up { "to " } else { "" }}{microliters(line.hundredths)}\n"
+    )
     .join("")
 }
 
@@ -99,21 +147,21 @@ pub fn Survey.source(self) -> Text {
   pipettes = @pipettes()
     .map((name, (least, most)) => "pipette {name} from {microliters(least)} to {microliters(most)}")
   var text = """
-    plate {rows} x {columns} wells of 100 uL
+    plate {rows} x {columns} wells of {microliters(well_capacity)}
     {pipettes.join("\n")}
     tubes of {microliters(@kit.tube)} unusable {microliters(@kit.unusable)}
     spare {@spare}%
     ingredient water, buffer, enzyme, primer, probe, dye
     sample weir, ford, mill
     recipe base
-    {lines_of(@base)}
+    {text_of(@base_lines())}
     """
 
   for at, variation in @variations {
     text.add(
       "recipe r{at} from {if variation.follows_last and at > 0 { "r{at - 1}" } else { "base" }}\n"
     )
-    text.add("{lines_of(variation.changes)}  sample {microliters(variation.sample.hundredths)}\n")
+    text.add(text_of(@own_lines(variation)))
     for request in variation.requests { text.add(request.line(follows: at)) }
   }
 
@@ -131,23 +179,45 @@ pub fn Survey.lab(self) -> Lab {
   }
 }
 
-// The volumes for one well.
-pub data Recipe { name: Text, doses: Map<Text, Int>, sample: Int }
+// The volumes for one well. If no well can be made, `mistake` is how the program should say so.
+pub data Recipe { name: Text, doses: Map<Text, Int>, sample: Int, mistake: Text? }
 
-pub fn Survey.recipes(self) -> List<Recipe> {
-  var recipes = List<Recipe>(), doses = copy @base
+fn Survey.recipes(self) -> List<Recipe> {
+  var recipes = List<Recipe>(), lines = @base_lines()
   for at, variation in @variations {
-    if not variation.follows_last { doses = @base }
-    doses.extend(variation.changes)
-    recipes.push(Recipe {
-      name: "r{at}",
-      doses: Map.of(doses, ((ingredient, measure)) => ("{ingredient.name}", measure.hundredths)),
-      sample: variation.sample.hundredths,
-    })
+    if not variation.follows_last { lines = @base_lines() }
+    for name, line in @own_lines(variation) { lines[name] = line }
+    recipes.push(recipe_of("r{at}", lines))
   }
 
   recipes
 }
+
+fn recipe_of(name: Str, lines: Lines) -> Recipe {
+  fixed = lines.values().sum(line => if line.tops_up { 0 } else { line.hundredths })
+  total = lines.values().first_where(line => line.tops_up)?.hundredths else fixed
+  var doses = Map<Text, Int>()
+  for liquid, line in lines {
+    amount = if line.tops_up { total - fixed } else { line.hundredths }
+    if amount > 0 { doses[liquid] = amount }
+  }
+
+  sample = doses.swap_remove("sample") else 0
+  mistake: Text? = if fixed > total {
+    "recipe '{name}' has {shown(fixed)} before it's topped up to {shown(total)}"
+  } else if total > well_capacity {
+    "recipe '{name}' comes to {shown(total)}, but a well holds {shown(well_capacity)}"
+  } else if sample == 0 {
+    "recipe '{name}' needs a line such as 'sample 2 uL'"
+  } else {
+    none
+  }
+
+  Recipe { name, doses, sample, mistake }
+}
+
+// A volume as the program's messages write it.
+pub fn shown(hundredths: Int) -> Text { "{F64(hundredths) / 100.0} µL" }
 
 // A blank's subject is its stand-in.
 pub data WantedWell { recipe: Recipe, subject: Text, is_blank: Bool }
@@ -179,6 +249,20 @@ pub fn Survey.wanted_wells(self) -> List<WantedWell> {
   }
 
   wanted
+}
+
+// The message for a survey whose wells can't be made with any pipettes.
+pub fn mistake_in(wanted: [WantedWell]) -> Text? {
+  if wanted.is_empty() {
+    return "the file has no 'test' or 'blank' line, so it fills no well"
+  }
+
+  for well in wanted {
+    if well.recipe.mistake is some(message) { return message }
+  }
+
+  if wanted.size <= plate_size { return none }
+  "{wanted.size} wells are needed, but the plate has {plate_size}"
 }
 
 // Puts the samples in the first wells and the blanks in the last, and names each well.
