@@ -6,10 +6,14 @@ pub data Lab {
   // The least and the most that each pipette can move.
   pipettes: Map<Text, (Int, Int)>,
   tube_capacity: Int,
+  // This is for the tubes of mix. Each stock has its own.
   unusable: Int,
   spare_percent: Int,
+  stocks: Map<Text, Stock>,
   samples: List<Text>,
 }
+
+pub data Stock { has: Int?, unusable: Int }
 
 // A single stroke of a mix needn't hold a whole number of hundredths of each liquid.
 pub data Vessel { level: Int = 0, liquids: Map<Text, F64> = Map(), given_to_wells: Int = 0 }
@@ -22,6 +26,8 @@ pub data Bench {
   tips_taken: Map<Text, Int> = Map(),
   // The mixes that have been started, with the volumes that their instructions promised.
   promised: Map<Text, Int> = Map(),
+  // How much has been taken from each ingredient and sample.
+  drawn: Map<Text, Int> = Map(),
 }
 
 fn hundredths(number: Str) -> Int {
@@ -62,12 +68,14 @@ pub fn read_map(report: Str) -> Map<Text, (Text, Text)> {
   wells
 }
 
-// Starts each tube with no more than the plan says that it needs, and follows the steps.
+// Starts each tube with what it has, or else with no more than the plan says that it needs, and
+// follows the steps.
 pub fn follow(report: Str, lab: Lab) -> Bench {
   var bench = Bench {}
-  for line in section(report, "SUPPLIES (µL)\n", "TRANSFERS")[1..] {
-    [name, _, _, needed, _] = cells(line) else panic("not a supply: {line}")
-    level = hundredths(needed)
+  supplies = section(report, "SUPPLIES (µL)\n", "TRANSFERS")[1..].map(line => cells(line))
+  for supply in supplies {
+    [name, _, _, needed, _] = supply else panic("not a supply")
+    level = lab.stocks[name].has else hundredths(needed)
     bench.vessels[name] = Vessel { level, liquids: Map.of_pairs([(Text(name), F64(level))]) }
   }
 
@@ -87,6 +95,15 @@ pub fn follow(report: Str, lab: Lab) -> Bench {
       being_made = "mix {number}"
       expect bench.promised.put(being_made, hundredths(amount)) is none
     }
+  }
+
+  // Each tube that was used is listed once, and what it needs is only just enough.
+  expect supplies.map(supply => Text(supply[0])).sorted() == bench.drawn.keys().sorted()
+  for supply in supplies {
+    (stock, drawn) = (lab.stocks[supply[0]], bench.drawn[supply[0]])
+    expect supply[1..4].map(cell => hundredths(cell))
+      == [drawn, stock.unusable, drawn + stock.unusable]
+    expect if stock.has is some(has) { hundredths(supply[4]) == has } else { supply[4] == "-" }
   }
 
   for line in section(report, "TIPS\n", "In all") {
@@ -149,7 +166,9 @@ fn Bench.do_stroke(edit self, from: Str, to: Str, volume: Int, lab: Lab) {
 
   source.level -= volume
   if not to.starts_with("mix") { source.given_to_wells += volume }
-  expect source.level >= lab.unusable
+  expect source.level >= (lab.stocks.get(from)?.unusable else lab.unusable)
+  if lab.stocks.has(from) { @drawn.get_or_insert(from, 0) += volume }
+  expect not lab.stocks.has(to)
 
   edit target = @vessels.get_or_insert(to, Vessel {})
   for liquid, amount in moved { target.liquids.get_or_insert(liquid, 0.0) += amount }

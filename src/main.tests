@@ -1,8 +1,8 @@
 // These tests run the real main on a simulated machine.
 import server/scenarios { CommandResult, run_command, write_file }
-import ./bench
+import ./bench { Lab }
 import ./examples
-import ./surveys { Request, Survey }
+import ./surveys { Request, Survey, WantedWell }
 
 fn with_tool(scene: fn()) { scenarios.run(main, autostart: false, scene) }
 
@@ -48,16 +48,16 @@ test "warnings go to standard error, and don't stop the plan" with scenarios {
   })
 }
 
-fn refusal(survey: Survey) -> Text? {
-  _ = compile(survey.source()) catch mistake { return mistake.message }
+fn refusal(source: Str) -> Text? {
+  _ = compile(source) catch mistake { return mistake.message }
   none
 }
 
-// Follows a survey's printed plan, and compares the plate with what the survey asked for.
+// A survey has to get a plan that keeps every rule, or else a refusal that's true.
 fn check_survey(survey: Survey) {
   wanted = survey.wanted_wells()
   if surveys.mistake_in(wanted) is some(expected) {
-    expect refusal(survey) == expected
+    expect refusal(survey.source()) == expected
     return
   }
 
@@ -66,18 +66,31 @@ fn check_survey(survey: Survey) {
     return
   }
 
-  finished = bench.follow(output.report, survey.lab())
-  map = bench.read_map(output.report)
+  // What a tube has doesn't change the plan, so the plan without any `have` says what's enough.
+  drawn = check_plan(output.report, survey.lab(), wanted)
+  holdings = survey.holdings(drawn)
+  if holdings.is_empty() { return }
+  (source, lab) = (survey.source(holdings), survey.lab(holdings))
+  if surveys.shortage_in(lab, drawn) is some(expected) {
+    expect refusal(source) == expected
+  } else {
+    expect check_plan(compile(source).report, lab, wanted) == drawn
+  }
+}
+
+// Follows a printed plan, compares the plate with the wanted wells, and returns what was drawn.
+fn check_plan(report: Str, lab: Lab, wanted: [WantedWell]) -> Map<Text, Int> {
+  finished = bench.follow(report, lab)
   plate = surveys.plate_of(wanted)
-  expect map == Map.of_pairs(plate.map((name, well) => (name, well.label())))
+  expect bench.read_map(report) == Map.of_pairs(plate.map((name, well) => (name, well.label())))
   for name, well in plate { expect finished.vessels[name].holds_exactly(well.contents()) }
 
-  // No other well was touched, and each supply was only just enough.
-  for name, vessel in finished.vessels {
-    expect map.has(name)
-      or finished.promised.has(name)
-      or (vessel.liquids.has(name) and vessel.level == survey.kit.unusable)
+  // No other well was touched.
+  for name, _ in finished.vessels {
+    expect plate.has(name) or finished.promised.has(name) or lab.stocks.has(name)
   }
+
+  finished.drawn
 }
 
 test "following a printed plan keeps every rule, and gives each well its recipe" (survey: Survey) {

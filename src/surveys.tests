@@ -1,5 +1,5 @@
 // Generated surveys, with what their plates should end up holding.
-import ./bench { Lab }
+import ./bench { Lab, Stock }
 
 const rows = 16
 const columns = 24
@@ -48,6 +48,27 @@ pub type Repeats = Int where 1 <= it <= 6
 pub type Spare = Int where 0 <= it <= 30
 pub type Doses = List<(Ingredient, Measure)>
 
+pub type Tube = ingredient(Ingredient) | sample(Sample)
+
+pub table Remainder | hundredths: Int {
+  zero              | 0
+  slight            | 1
+  deep              | 25000
+}
+
+// What a tube has, beside what the plan would need of it.
+pub type Have = just_enough | plenty | just_short | nothing
+
+// The words after a tube's name.
+pub data Stocking { tube: Tube, have: Have?, unusable: Remainder? }
+
+fn Tube.name(self) -> Text {
+  match self {
+    :ingredient(ingredient) => "{ingredient.name}"
+    :sample(sample) => "{sample.name}"
+  }
+}
+
 // The names on a `test` line or a `blank` line. Each list is its first name and then the others.
 pub type Subjects = samples(Sample, List<Sample>) | all | blanks(Ingredient, List<Ingredient>)
 
@@ -58,7 +79,7 @@ pub type Distance = Int where 1 <= it <= 3
 fn Subjects.names(self) -> List<Text> {
   match self {
     :samples(first, others) => Set.of([first] + others).map(sample => "{sample.name}")
-    :all => Sample.all.map(sample => "{sample.name}")
+    :all => sample_names()
     :blanks(first, others) => Set.of([first] + others).map(stand_in => "{stand_in.name}")
   }
 }
@@ -91,6 +112,7 @@ pub data Survey {
   kit: Kit,
   more_pipettes: List<Model> = [],
   spare: Spare,
+  stockings: List<Stocking> = [],
   // What tops up a recipe that has a total. If it's none, the sample does.
   filler: Ingredient? = :water,
   base: Doses,
@@ -143,7 +165,53 @@ fn text_of(lines: Lines) -> Text {
     .join("")
 }
 
-pub fn Survey.source(self) -> Text {
+fn Survey.stocking(self, name: Str) -> Stocking? {
+  @stockings.last_where(stocking => stocking.tube.name() == name)
+}
+
+fn Survey.unusable(self, name: Str) -> Int {
+  @stocking(name)?.unusable?.hundredths else @kit.unusable
+}
+
+// What each tube that's given a `have` holds, if a plan draws these amounts from them.
+pub fn Survey.holdings(self, drawn: Map<Text, Int>) -> Map<Text, Int> {
+  var holdings = Map<Text, Int>()
+  for name in tube_names() {
+    have = @stocking(name)?.have else continue
+    needed = (drawn.get(name) else 0) + @unusable(name)
+    holdings[name] = match have {
+      :just_enough => needed
+      :plenty => 5_000_000
+      :just_short => max(needed - 1, 0)
+      :nothing => 0
+    }
+  }
+
+  holdings
+}
+
+fn ingredient_names() -> List<Text> { Ingredient.all.map(ingredient => "{ingredient.name}") }
+fn sample_names() -> List<Text> { Sample.all.map(sample => "{sample.name}") }
+fn tube_names() -> List<Text> { ingredient_names() + sample_names() }
+
+// Neighbors that are stocked alike share a line.
+fn Survey.declare(self, keyword: Str, names: [Text], holdings: Map<Text, Int>) -> Text {
+  var lines = List<(List<Text>, Text)>()
+  for name in names {
+    var words = ""
+    if holdings.get(name) is some(has) { words.add(" have {microliters(has)}") }
+    if @stocking(name)?.unusable is some(own) {
+      words.add(" unusable {microliters(own.hundredths)}")
+    }
+
+    if lines.last()?.1 != words { lines.push(([], words)) }
+    lines[lines.size - 1].0.push(name)
+  }
+
+  lines.map(((listed, words)) => "{keyword} {listed.join(", ")}{words}").join("\n")
+}
+
+pub fn Survey.source(self, holdings: Map<Text, Int> = Map()) -> Text {
   pipettes = @pipettes()
     .map((name, (least, most)) => "pipette {name} from {microliters(least)} to {microliters(most)}")
   var text = """
@@ -151,8 +219,8 @@ pub fn Survey.source(self) -> Text {
     {pipettes.join("\n")}
     tubes of {microliters(@kit.tube)} unusable {microliters(@kit.unusable)}
     spare {@spare}%
-    ingredient water, buffer, enzyme, primer, probe, dye
-    sample weir, ford, mill
+    {@declare("ingredient", ingredient_names(), holdings)}
+    {@declare("sample", sample_names(), holdings)}
     recipe base
     {text_of(@base_lines())}
     """
@@ -169,13 +237,17 @@ pub fn Survey.source(self) -> Text {
   text + "sample late\n"
 }
 
-pub fn Survey.lab(self) -> Lab {
+pub fn Survey.lab(self, holdings: Map<Text, Int> = Map()) -> Lab {
   Lab {
     pipettes: @pipettes(),
     tube_capacity: @kit.tube,
     unusable: @kit.unusable,
     spare_percent: @spare,
-    samples: ["weir", "ford", "mill"],
+    stocks: Map.of(
+      tube_names(),
+      name => (name, Stock { has: holdings.get(name), unusable: @unusable(name) }),
+    ),
+    samples: sample_names(),
   }
 }
 
@@ -263,6 +335,19 @@ pub fn mistake_in(wanted: [WantedWell]) -> Text? {
 
   if wanted.size <= plate_size { return none }
   "{wanted.size} wells are needed, but the plate has {plate_size}"
+}
+
+// The message that names the tubes that are short, if any are.
+pub fn shortage_in(lab: Lab, drawn: Map<Text, Int>) -> Text? {
+  var lines = ""
+  for name, stock in lab.stocks {
+    if stock.has is some(has) and drawn.get(name) is some(taken) and has - taken < stock.unusable {
+      lines.add("\n  {name} has {shown(has)}, but needs {shown(taken + stock.unusable)}")
+      lines.add(" ({shown(taken)} drawn, {shown(stock.unusable)} unusable)")
+    }
+  }
+
+  if lines.is_empty() { none } else { "there isn't enough in these tubes:{lines}" }
 }
 
 // Puts the samples in the first wells and the blanks in the last, and names each well.
