@@ -25,8 +25,10 @@
   and a mix that's too large for one tube is made in several.
 - `spare` applies to what wells draw from a mix, and not to stocks or to what other mixes draw.
 - A tube that's too short for the plan is reported, even if a plan with fewer mixes would fit it.
-- No dilution is planned. An ingredient that can't be measured even in a full tube of mix is
-  refused, and so is a sample's volume that no pipette can measure.
+- No dilution is planned. If the usual mixes can't bring a recipe's wells an ingredient that's too
+  small to measure, the recipe gets one mix of its own. That has all its ingredients, or else those
+  that can't be measured with any of the 8 smallest others. If none of those works, it's refused.
+- A sample's volume that no pipette can measure is refused, since a sample is never premixed.
 - One transfer uses one pipette: the smallest of those that need the fewest strokes.
 - Names ignore case. They begin with a letter or a digit, and may also have `-`, `_`, `.`, `/` and
   `+`. `all`, `blank` and `sample` can't be names.

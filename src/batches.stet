@@ -4,6 +4,7 @@ import ./equipment { Equipment }
 import ./experiment { Experiment }
 import ./factoring { Factoring, Part }
 import ./layout { Reaction }
+import ./pipettes
 import ./sizing { Load }
 import ./transfers { Fill, Reagent, Target }
 import ./volume { Amount }
@@ -34,18 +35,21 @@ pub fn fills(experiment: Experiment, wells: [Reaction?]) -> List<Fill> {
     }
   }
 
-  limits = tube_limits(edit factored, equipment)
+  var limits = tube_limits(edit factored, equipment)
+  for at, recipe in experiment.recipes {
+    if sizing.can_make(factored.mixtures[at].parts, 1, equipment) { continue }
+
+    // Its mixes didn't work out, but its ingredients may do without them, or with another.
+    factored.unmix(at, recipe)
+    (parts, limit) = find_premix(factored.mixtures[at].parts, equipment) else continue
+    mix = factored.premix(at, parts)
+    limits[mix] = limit
+  }
+
   var planner = Planner { equipment }
   for well, assigned in wells {
     reaction = assigned else continue
-    parts = factored.mixtures[reaction.recipe].parts
-    if sizing.can_make(parts, 1, equipment) {
-      planner.supply(parts, Draw { to: :well(well), portions: 1 })
-    } else {
-      // A narrow pipette may measure each ingredient, though not their sum.
-      unmixed = factoring.parts_of(experiment.recipes[reaction.recipe])
-      planner.supply(unmixed, Draw { to: :well(well), portions: 1 })
-    }
+    planner.supply(factored.mixtures[reaction.recipe].parts, Draw { to: :well(well), portions: 1 })
   }
 
   for mix in reverse factored.mixes() {
@@ -69,19 +73,7 @@ fn well_counts(experiment: Experiment, wells: [Reaction?]) -> List<Int> {
 fn tube_limits(edit factored: Factoring, equipment: Equipment) -> Map<Size, Int> {
   var limits = Map<Size, Int>()
   for mix in factored.mixes() {
-    parts = copy factored.mixtures[mix].parts
-    portion = factoring.portion(parts)
-    var most = equipment.tubes.capacity.units / portion.units
-
-    // What a tube takes of another mix has to come from a single tube of that.
-    for part in parts {
-      if part.component is :mix(inner) {
-        most = min(most, sizing.usable_portions(limits[inner], part.volume, equipment))
-      }
-    }
-
-    least = sizing.portions_needed(Load { for_wells: 1 }, portion, equipment)
-    if sizing.largest_batch(parts, least, most, equipment) is some(limit) {
+    if tube_limit(factored.mixtures[mix].parts, limits, equipment) is some(limit) {
       limits[mix] = limit
     } else {
       factored.dissolve(mix)
@@ -89,6 +81,47 @@ fn tube_limits(edit factored: Factoring, equipment: Equipment) -> Map<Size, Int>
   }
 
   limits
+}
+
+// `limits` has to have those of the mixes that go into this one.
+fn tube_limit(parts: [Part], limits: Map<Size, Int>, equipment: Equipment) -> Int? {
+  portion = factoring.portion(parts)
+  var most = equipment.tubes.capacity.units / portion.units
+
+  // What a tube takes of another mix has to come from a single tube of that.
+  for part in parts {
+    if part.component is :mix(inner) {
+      most = min(most, sizing.usable_portions(limits[inner], part.volume, equipment))
+    }
+  }
+
+  least = sizing.portions_needed(Load { for_wells: 1 }, portion, equipment)
+  sizing.largest_batch(parts, least, most, equipment)
+}
+
+// Every combination of this many ingredients is tried, so each one more doubles the search.
+const max_partners = 8
+
+// Looks for one mix that can bring a well all the ingredients that can't be measured alone, and
+// returns it with its tube's limit. The less else it has, the more of them a tube holds.
+fn find_premix(ingredients: [Part], equipment: Equipment) -> (List<Part>, Int)? {
+  needy = ingredients.filter(part => not pipettes.can_measure(equipment.pipettes, part.volume))
+  if needy.is_empty() { return none }
+  others = ingredients.filter(part => not needy.has(part)).sorted_by(part => part.volume)
+
+  var choices: List<List<Part>> = [needy]
+  for partner in others.first_items(max_partners) {
+    choices.append(choices.map(parts => parts + [partner]))
+  }
+
+  // A mix of everything comes first, since it takes the fewest transfers.
+  choices.insert(0, needy + others)
+  for parts in choices {
+    if not pipettes.can_measure(equipment.pipettes, factoring.portion(parts)) { continue }
+    if tube_limit(parts, Map(), equipment) is some(limit) { return (parts, limit) }
+  }
+
+  none
 }
 
 // Gives a target its portions of each of these parts.

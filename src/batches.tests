@@ -78,3 +78,17 @@ test "a tube takes no more of another mix than one tube of that can give" {
   expect lines.has("mix0: 100 water, 94.5 buffer, 0.5 enzyme")
   expect lines.any(line => line.contains(": 117 mix") and line.ends_with(", 3 primer"))
 }
+
+test "a small ingredient goes in a mix of a few, if a tube of the whole recipe has too little of it" {
+  lines =
+    "recipe one\n  water 100 uL\n  buffer 1 uL\n  probe 0.03 uL\n  sample 2 uL\ntest weir with one"
+  expect planned(lines) == ["mix0: 17 buffer, 0.51 probe", "well0: 100 water, 1.03 mix0"]
+}
+
+test "a recipe gets a mix of its own, if a tube of the shared one can't give enough for it" {
+  base = "recipe base\n  water 5 uL\n  buffer 3 uL\n  enzyme 1 uL\n  sample 2 uL"
+  recipes = "recipe trout from base\n  probe 0.05 uL\nrecipe eel from base\n  primer 1 uL"
+  equipment = with_tubes_of(100).replace("unusable 10", "unusable 40")
+  lines = planned("{base}\n{recipes}\ntest weir with trout, eel repeats 2", equipment)
+  expect lines.any(line => line.ends_with(": 50 water, 30 buffer, 10 enzyme, 0.5 probe"))
+}

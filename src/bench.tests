@@ -30,7 +30,7 @@ pub data Bench {
   drawn: Map<Text, Int> = Map(),
 }
 
-fn hundredths(number: Str) -> Int {
+pub fn hundredths(number: Str) -> Int {
   ((number.to_float() else panic("not a number: {number}")) * 100.0).round().to_int() else never
 }
 

@@ -145,5 +145,18 @@ pub fn Factoring.dissolve(edit self, mix: Size) {
 // Makes one mix of all that a recipe's wells receive, even if that saves no transfers.
 pub fn Factoring.premix_whole(edit self, recipe: Size) {
   parts = copy @mixtures[recipe].parts
-  if parts.size > 1 { @mixtures[recipe].parts = [@add_mix(parts)] }
+  if parts.size > 1 { _ = @premix(recipe, parts) }
+}
+
+// Takes a recipe out of the mixes that it shares, and gives it its own ingredients again.
+pub fn Factoring.unmix(edit self, at: Size, recipe: Recipe) {
+  @mixtures[at].parts = parts_of(recipe)
+}
+
+// Makes one mix of some of a recipe's parts, and returns its position.
+pub fn Factoring.premix(edit self, recipe: Size, parts: [Part]) -> Size {
+  mixed = @add_mix(parts)
+  @mixtures[recipe].parts.retain(part => not parts.has(part))
+  @mixtures[recipe].parts.push(mixed)
+  @mixtures.size - 1
 }

@@ -2,6 +2,7 @@
 import server/scenarios { CommandResult, run_command, write_file }
 import ./bench { Lab }
 import ./examples
+import ./refusals
 import ./surveys { Request, Survey, WantedWell }
 
 fn with_tool(scene: fn()) { scenarios.run(main, autostart: false, scene) }
@@ -62,7 +63,7 @@ fn check_survey(survey: Survey) {
   }
 
   output = compile(survey.source()) catch mistake {
-    expect mistake.message.starts_with("no pipette can measure") and not survey.is_measurable()
+    refusals.check(mistake.message, survey.lab(), wanted)
     return
   }
 

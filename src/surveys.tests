@@ -360,16 +360,3 @@ pub fn plate_of(wanted: [WantedWell]) -> Map<Text, WantedWell> {
 }
 
 fn well_name(at: Int) -> Text { "{Char('A' + u8(at / columns))}{at % columns + 1}" }
-
-// Whether the plate could be filled with no mixes at all.
-pub fn Survey.is_measurable(self) -> Bool {
-  pipettes = @lab().pipettes.values()
-  @wanted_wells()
-    .all(
-      well => (well.recipe.doses.values() + [well.recipe.sample]).all(
-        volume => pipettes.any(((least, most)) => any count in 1..volume {
-          least * count <= volume <= most * count
-        })
-      )
-    )
-}
