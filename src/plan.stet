@@ -5,6 +5,7 @@ import ./experiment { Experiment }
 import ./layout { Reaction }
 import ./liquids
 import ./pipettes
+import ./sizing
 import ./supplies { Supply }
 import ./syntax { Mistake }
 import ./tips { Step }
@@ -98,12 +99,26 @@ fn unmeasurable(experiment: Experiment, wells: [Reaction?], transfer: Transfer) 
   :well(well) = transfer.to else panic("a mix is sized so that its parts can be measured")
   reaction = wells[well] else panic("only an assigned well receives anything")
   recipe = experiment.recipes[reaction.recipe]
-  what = "{volume.show(transfer.volume)} of {source_name(experiment, transfer.from)}"
-  var message = "no pipette can measure {what} for recipe '{recipe.name}'"
 
   // What fills the sample's place is never premixed.
-  if transfer.volume != recipe.sample_volume { message.add(", even in a mix that fills a tube") }
-  Mistake { line: recipe.line, message }
+  var from = transfer.from, amount = transfer.volume, excuse = ""
+  if amount != recipe.sample_volume {
+    excuse = ", and no way was found to premix it"
+
+    // The first transfer to fail may be one that a mix could have made, but for another.
+    if recipe.doses.first_where(
+      dose => sizing.is_beyond_any_mix(dose, recipe, experiment.equipment)
+    ) is some(dose) {
+      (from, amount) = (:reagent(:ingredient(dose.ingredient)), dose.volume)
+      excuse = ", even in a mix that fills a tube"
+    }
+  }
+
+  what = "{volume.show(amount)} of {source_name(experiment, from)}"
+  Mistake {
+    line: recipe.line,
+    message: "no pipette can measure {what} for recipe '{recipe.name}'{excuse}",
+  }
 }
 
 pub fn source_name(experiment: Experiment, source: Source) -> Text {

@@ -1,4 +1,4 @@
-import ./examples { experiment_of }
+import ./examples { experiment_of, usual_equipment }
 
 test "a volume that no pipette can measure is reported at its recipe" {
   expect compile(
@@ -12,5 +12,24 @@ test "an ingredient is refused if even a full tube of mix has too little of it t
   expect compile(experiment_of(lines)) fails Mistake {
     line: 7,
     message: "no pipette can measure 0.03 µL of probe for recipe 'trout', even in a mix that fills a tube",
+  }
+}
+
+test "the ingredient that's blamed is the one that no mix can help" {
+  lines = "recipe trout\n  water 100 uL\n  buffer 40 uL\n  primer 0.4 uL\n  probe 0.01 uL"
+  small_tubes = usual_equipment.replace("1500 uL", "20 uL")
+  expect compile(
+    experiment_of("{lines}\n  sample 2 uL\ntest all with trout", small_tubes)
+  ) fails Mistake {
+    line: 7,
+    message: "no pipette can measure 0.01 µL of probe for recipe 'trout', even in a mix that fills a tube",
+  }
+}
+
+test "a full tube isn't blamed if it could be made, but its portion couldn't be measured" {
+  lines = "recipe trout\n  primer 0.2 uL\n  probe 0.2 uL\n  sample 2 uL\ntest all with trout"
+  expect compile(experiment_of(lines)) fails Mistake {
+    line: 7,
+    message: "no pipette can measure 0.2 µL of primer for recipe 'trout', and no way was found to premix it",
   }
 }

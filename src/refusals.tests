@@ -52,4 +52,14 @@ pub fn check(message: Str, lab: Lab, wanted: [WantedWell]) {
   }
 
   expect is_dose and not can_supply(lab, recipe.doses.values())
+  if excuse == ", and no way was found to premix it" { return }
+
+  // Whatever it's mixed with, a tube can't hold an amount of it that can be measured.
+  expect excuse == ", even in a mix that fills a tube"
+  for other, partner in recipe.doses {
+    if other == liquid { continue }
+    for portions in 1..=lab.tube_capacity / (volume + partner) {
+      expect not can_move(lab, volume * portions)
+    }
+  }
 }

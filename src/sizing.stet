@@ -1,6 +1,7 @@
 // Decides how many portions of a mix go in one tube. A tube always holds whole portions, which is
 // what keeps every share of it exact.
 import ./equipment { Equipment }
+import ./experiment { Dose, Recipe }
 import ./factoring { Part }
 import ./pipettes
 import ./volume { Amount }
@@ -50,4 +51,18 @@ pub fn largest_batch(parts: [Part], least: Int, most: Int, equipment: Equipment)
   }
 
   none
+}
+
+// Whether a dose can't be measured alone, nor for any tube of it and other parts of its recipe.
+pub fn is_beyond_any_mix(dose: Dose, recipe: Recipe, equipment: Equipment) -> Bool {
+  // A tube holds the most portions if it only has the smallest of the others.
+  others = recipe.doses.filter(other => other.ingredient != dose.ingredient)
+  most = if others.map(other => other.volume).min() is some(smallest) {
+    equipment.tubes.capacity.units / (dose.volume + smallest).units
+  } else {
+    1
+  }
+
+  part = Part { component: :ingredient(dose.ingredient), volume: dose.volume }
+  smallest_batch([part], 1, max(most, 1), equipment) is none
 }
