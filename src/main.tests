@@ -1,6 +1,7 @@
 // These tests run the real main on a simulated machine.
 import server/scenarios { CommandResult, run_command, write_file }
 import ./bench { Lab }
+import ./busy_surveys
 import ./examples
 import ./refusals
 import ./surveys { Request, Survey, WantedWell }
@@ -54,29 +55,33 @@ fn refusal(source: Str) -> Text? {
   none
 }
 
+type Outcome = mistaken | unmeasurable | short | planned
+
 // A survey has to get a plan that keeps every rule, or else a refusal that's true.
-fn check_survey(survey: Survey) {
+fn check_survey(survey: Survey) -> Outcome {
   wanted = survey.wanted_wells()
   if surveys.mistake_in(wanted) is some(expected) {
     expect refusal(survey.source()) == expected
-    return
+    return :mistaken
   }
 
   output = compile(survey.source()) catch mistake {
     refusals.check(mistake.message, survey.lab(), wanted)
-    return
+    return :unmeasurable
   }
 
   // What a tube has doesn't change the plan, so the plan without any `have` says what's enough.
   drawn = check_plan(output.report, survey.lab(), wanted)
   holdings = survey.holdings(drawn)
-  if holdings.is_empty() { return }
+  if holdings.is_empty() { return :planned }
   (source, lab) = (survey.source(holdings), survey.lab(holdings))
   if surveys.shortage_in(lab, drawn) is some(expected) {
     expect refusal(source) == expected
-  } else {
-    expect check_plan(compile(source).report, lab, wanted) == drawn
+    return :short
   }
+
+  expect check_plan(compile(source).report, lab, wanted) == drawn
+  :planned
 }
 
 // Follows a printed plan, compares the plate with the wanted wells, and returns what was drawn.
@@ -95,7 +100,18 @@ fn check_plan(report: Str, lab: Lab, wanted: [WantedWell]) -> Map<Text, Int> {
 }
 
 test "following a printed plan keeps every rule, and gives each well its recipe" (survey: Survey) {
-  check_survey(survey)
+  _ = check_survey(survey)
+}
+
+test "the same holds for a busy survey" (seed: u64) {
+  _ = check_survey(busy_surveys.from_seed(seed))
+}
+
+// Without this, the tests above could pass on nothing but refusals.
+test "busy surveys meet each kind of refusal, but most get a plan" {
+  outcomes = List.filled_by(100, seed => check_survey(busy_surveys.from_seed(u64(seed))))
+  expect Outcome.all.all(outcome => outcomes.has(outcome))
+  expect outcomes.count(outcome => outcome == :planned) > 50
 }
 
 // Generated surveys are seldom this large or this alike, so they seldom nest mixes or fill tubes.
@@ -116,7 +132,7 @@ test "the same holds for a full plate of nested mixes, with each kit" {
   enzyme = each(surveys.Measure.one, :tiny)
   base: surveys.Doses = [(:water, :large), (:buffer, :usual), (:enzyme, enzyme), (:primer, :one)]
   survey = Survey { kit: each(surveys.Kit.all), spare: each(0, 10), base, variations }
-  check_survey(survey)
+  _ = check_survey(survey)
   if survey.kit == :usual {
     expect compile(survey.source()).report.contains("of mix 2 in")
   }

@@ -1,0 +1,78 @@
+// Surveys that use the whole language at once. One that Stet generates is small, and a single
+// impossible line gets it refused, so this makes such lines rare.
+import random { Rng }
+import ./surveys {
+  Doses, Have, Ingredient, Kit, Measure, Model, Remainder, Request, Sample, Stocking, Subjects,
+  Survey, Total, Tube, Variation,
+}
+
+fn pick<T: Copy>(edit rng: Rng, items: [T]) -> T { rng.choice(items) else panic("it isn't empty") }
+
+// Returns up to `most` different items.
+fn some_of<T: Copy>(edit rng: Rng, items: [T], most: Size) -> List<T> {
+  count = rng.between(0, most)
+  rng.sample(items, count)
+}
+
+fn doses(edit rng: Rng, most: Size) -> Doses {
+  some_of(edit rng, Ingredient.all, most)
+    .map(ingredient => (ingredient, pick(edit rng, Measure.all)))
+}
+
+fn total(edit rng: Rng) -> Total? {
+  if rng.chance(0.7) { return none }
+  if rng.chance(0.2) { pick(edit rng, Total.all) } else { :usual }
+}
+
+fn request(edit rng: Rng) -> Request {
+  subjects: Subjects = match rng.below(3) {
+    0 => :all
+    1 => :samples(pick(edit rng, Sample.all), some_of(edit rng, Sample.all, 2))
+    else => :blanks(pick(edit rng, Ingredient.all), some_of(edit rng, Ingredient.all, 1))
+  }
+
+  distances: List<surveys.Distance> = [1, 2, 3]
+  Request { subjects, also: some_of(edit rng, distances, 2), repeats: rng.between(1, 4) }
+}
+
+fn variation(edit rng: Rng) -> Variation {
+  Variation {
+    follows_last: rng.chance(0.5),
+    changes: doses(edit rng, 2),
+    sample: if rng.chance(0.1) { pick(edit rng, Measure.all) } else { :usual },
+    total: total(edit rng),
+    requests: List.filled_by(rng.between(1, 2), _ => request(edit rng)),
+  }
+}
+
+fn stocking(edit rng: Rng, tube: Tube) -> Stocking {
+  have: Have? = if rng.chance(0.3) {
+    pick(edit rng, Have.all)
+  } else if rng.chance(0.7) {
+    :just_enough
+  } else {
+    none
+  }
+
+  Stocking {
+    tube,
+    have,
+    unusable: if rng.chance(0.5) { pick(edit rng, Remainder.all) } else { none },
+  }
+}
+
+pub fn from_seed(seed: u64) -> Survey {
+  var rng = random.new(seed)
+  tubes =
+    Ingredient.all.map(each => Tube.ingredient(each)) + Sample.all.map(each => Tube.sample(each))
+  Survey {
+    kit: pick(edit rng, Kit.all),
+    more_pipettes: some_of(edit rng, Model.all, 3),
+    spare: pick(edit rng, [0, 5, 30]),
+    stockings: some_of(edit rng, tubes, 4).map(tube => stocking(edit rng, tube)),
+    filler: if rng.chance(0.1) { none } else { pick(edit rng, Ingredient.all) },
+    base: doses(edit rng, 6),
+    base_total: total(edit rng),
+    variations: List.filled_by(rng.between(1, 5), _ => variation(edit rng)),
+  }
+}
