@@ -92,3 +92,11 @@ test "a recipe gets a mix of its own, if a tube of the shared one can't give eno
   lines = planned("{base}\n{recipes}\ntest weir with trout, eel repeats 2", equipment)
   expect lines.any(line => line.ends_with(": 50 water, 30 buffer, 10 enzyme, 0.5 probe"))
 }
+
+test "the smallest ingredients are the ones that are tried as partners, wherever they're written" {
+  bulk = List.filled_by(max_partners, at => "bulk{at}")
+  lines =
+    "ingredient {bulk.join(", ")}, dye\nrecipe one\n{bulk.map(name => "  {name} 20 uL\n").join("")}"
+      + "  dye 1 uL\n  probe 0.01 uL\n  sample 2 uL\ntest weir with one"
+  expect planned(lines, with_tubes_of(100))[0] == "mix0: 50 dye, 0.5 probe"
+}

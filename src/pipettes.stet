@@ -22,6 +22,13 @@ pub spec fn can_total(pipette: Pipette, count: Int, volume: Volume) -> Bool {
   pipette.least.units * count <= volume.units <= pipette.most.units * count
 }
 
+// Whether any of these pipettes could move the volume, in any number of strokes.
+pub spec fn is_measurable(pipettes: [Pipette], volume: Volume) -> Bool {
+  any pipette in pipettes {
+    any count: Int { can_total(pipette, count, volume) }
+  }
+}
+
 // Returns the fewest strokes in which this pipette can move the volume, or none if it can't.
 fn Pipette.fewest_strokes(self, volume: Amount) -> Int? {
   claim if result is some(count) { count > 0 and can_total(self, count, volume) }
@@ -37,6 +44,8 @@ fn Pipette.fewest_strokes(self, volume: Amount) -> Int? {
 // chooses the smallest, since it's the most accurate.
 pub fn measure(pipettes: [Pipette], volume: Amount) -> Strokes? {
   claim if result is some(strokes) { delivers(strokes, pipettes, volume) }
+
+  claim (result is not none) == is_measurable(pipettes, volume)
 
   // A volume is only refused if no pipette can move it, and no pipette takes fewer strokes.
   claim every pipette in pipettes {
@@ -70,5 +79,7 @@ pub fn measure(pipettes: [Pipette], volume: Amount) -> Strokes? {
 }
 
 pub fn can_measure(pipettes: [Pipette], volume: Amount) -> Bool {
+  claim result == is_measurable(pipettes, volume)
+
   pipettes.any(pipette => pipette.fewest_strokes(volume) is not none)
 }

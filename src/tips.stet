@@ -101,6 +101,8 @@ spec fn used_among(steps: [Step], pipette: Int, last: Int) -> Int {
 }
 
 pub fn assign(transfers: [Transfer], available: [Pipette]) -> List<Step> {
+  claim succeeds
+    == every transfer in transfers { pipettes.is_measurable(available, transfer.volume) }
   claim if succeeds { takes_tips_in_order(result) }
   claim if succeeds { result.map(step => step.transfer) == transfers }
   claim if succeeds { discards_sample_tips(result) }
