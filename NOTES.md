@@ -5,6 +5,8 @@
   needs blanks of its own, so a file that needs more wells than its plate has is refused.
 - **Does a pipette's dial matter?** The spec only names volume limits. Volumes are exact to
   0.01 µL, which is finer than a large pipette can be set.
+- **How hard should it try to premix an ingredient that's too small to measure?** It looks for one
+  mix, as described below. A recipe that only two separate mixes could serve is usually refused.
 
 ## Rules that must always hold
 1. Every well receives exactly its recipe: each ingredient at its volume, and nothing else.

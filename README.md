@@ -53,17 +53,37 @@ says how to split a volume that's too large for one stroke.
 
 ## What's proved, and what isn't
 
-Proved of the steps of every plan:
+The proofs begin once the file's words have been read, and end before the plan is printed.
+
+Proved:
+- A recipe has its own lines, and those of the recipe that it's `from` that they don't replace. Its
+  volumes are the ones on those lines, and it comes to exactly the volume after `to`.
+- Each sample and blank gets as many wells with each recipe as were asked for, and no other well is
+  assigned. The plate is only called too small if it is.
 - A tip that has touched a sample makes no other stroke. A tip only goes back to a tube if it has
   touched nothing but that tube's reagent.
 - A sample is only put in the wells that are assigned to it, so never in a blank or a mix.
-- An ingredient or a sample whose volume is given by `have` isn't drawn below its unusable remainder.
+- Every ingredient and sample that's drawn from is listed, and its amount under Needed leaves just
+  its unusable remainder. One whose volume is given by `have` isn't drawn below that remainder.
+- Each pipette's tip count is the number of tips that its steps use.
 - A step's strokes add up to its volume, and each is within its pipette's limits.
 
 Checked on every run, by replaying the plan before it's printed:
-- Every well ends with exactly its recipe, ingredient by ingredient.
+- Every well ends with exactly its recipe, ingredient by ingredient, and the others stay empty. So a
+  well has its own sample and no other, and a blank has none.
 - No mix is drawn below its unusable remainder, and no well or tube of mix overflows.
 
-Only tested: reading the file, that each request gets its wells, the choice of mixes, the spare, the
-amounts under Needed, the tip count, and printing. A simulated technician follows the printed plans
-of generated surveys one stroke at a time, and checks all the rules above.
+It's proved that no plan that breaks those two rules gets past the replay, if each mix is evenly
+mixed when it's drawn from. [src/liquids.stet](src/liquids.stet) states them exactly. That the
+planner's work always passes is only tested. If it didn't, the program would panic and print no plan.
+
+Only tested:
+- Reading the file: its words, numbers and units, and what each name and `all` refer to.
+- Where on the plate each well goes, the choice of mixes, the spare, and that a mix is finished
+  before it's used.
+- That a recipe is only refused as unmeasurable if no single mix would help it, for recipes of up to
+  six ingredients, and that the message blames the right one. NOTES.md says how far the search goes.
+- The warnings, and printing.
+
+For those tests, a simulated technician follows the printed plans of generated surveys one stroke at
+a time, and checks all the rules above. If a survey is refused, they check that the reason is true.
