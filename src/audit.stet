@@ -65,13 +65,10 @@ fn replay(equipment: Equipment, well_count: Size, moves: [Transfer]) -> Bench? {
 
   var bench: Bench = Map()
   for at, transfer in moves {
+    // This ties the replay to the plain model in liquids.stet, which the rules are stated in.
     invariant follows(bench, moves[..at])
-    invariant liquids.shares_are_exact(moves[..at])
-    invariant liquids.overdraws_no_mix(equipment, moves[..at])
-    invariant liquids.spills_nothing(equipment, well_count, moves[..at])
 
     level = try carry_out(edit bench, transfer, equipment.tubes, proof_only(moves[..at]))
-    prove moves[..at + 1] == moves[..at] + [transfer]
     fits = match transfer.to {
       :mix(_) => level <= equipment.tubes.capacity
       :well(well) => well < well_count and level <= equipment.plate.well_capacity

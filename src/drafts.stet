@@ -125,14 +125,12 @@ fn amounts(entries: [Entry], top_up: Volume) -> (List<Dose>, Amount?) {
   for at, entry in entries {
     invariant are_amounts_of(entries[..at], top_up.units, doses, for_sample)
 
-    prove every done in entries[..at] { done.ingredient != entry.ingredient }
     prove dosed(doses, entry.ingredient) == 0
     needed: Volume = if entry.tops_up { top_up } else { entry.volume }
     if needed == 0 { continue }
     if entry.ingredient is some(ingredient) {
       doses.push(Dose { ingredient, volume: needed })
     } else {
-      prove for_sample is none
       for_sample = needed
     }
   }

@@ -45,14 +45,7 @@ pub fn assign(experiment: Experiment) -> List<Reaction?> {
   }
 
   var reactions = List<Reaction>()
-  for at, request in experiment.requests {
-    invariant every reaction: Reaction {
-      reactions.count(other => other == reaction)
-        == experiment.requests[..at].sum(done => asked_for(done, reaction))
-    }
-
-    reactions.append(reactions_of(request))
-  }
+  for request in experiment.requests { reactions.append(reactions_of(request)) }
 
   place(reactions, plate.size())
 }

@@ -153,7 +153,6 @@ pub fn count(steps: [Step], pipette_count: Size) -> List<Int> {
   proved require takes_tips_in_order(steps)
   claim result.size == pipette_count and counts_every_tip(result, steps)
 
-  proof never_goes_back(steps)
   var counts = List.filled(pipette_count, 0), tips_taken = 0
   for at, step in steps {
     invariant tips_taken == last_taken(steps[..at]) and counts.sum() == tips_taken

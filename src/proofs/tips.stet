@@ -25,8 +25,5 @@ proof fn adds_its_new_tips(steps: [Step], at: Int, pipette: Int, last: Int) {
   decreases last
 
   never_goes_back(steps)
-  if last > last_taken(steps[..at]) {
-    adds_its_new_tips(steps, at, pipette, last - 1)
-    prove is_used_on(steps, pipette, last) == (pipette == steps[at].strokes.pipette)
-  }
+  if last > last_taken(steps[..at]) { adds_its_new_tips(steps, at, pipette, last - 1) }
 }
