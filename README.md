@@ -78,7 +78,8 @@ mixed when it's drawn from. [src/liquids.stet](src/liquids.stet) states them exa
 planner's work always passes is only tested. If it didn't, the program would panic and print no plan.
 
 Only tested:
-- Reading the file: its words, numbers and units, and what each name and `all` refer to.
+- Reading the file: its words, numbers and units, and which ingredients, samples and recipes each
+  line refers to.
 - Where on the plate each well goes, the choice of mixes, the spare, and that a mix is finished
   before it's used.
 - That a recipe is only refused as unmeasurable if no single mix would help it, for recipes of up to
@@ -86,4 +87,4 @@ Only tested:
 - The warnings, and printing.
 
 For those tests, a simulated technician follows the printed plans of generated surveys one stroke at
-a time, and checks all the rules above. If a survey is refused, they check that the reason is true.
+a time, and checks all the rules above. If a survey is refused, the reason has to be true.
