@@ -100,3 +100,9 @@ test "a base has to be another recipe, with room for what's added" {
   expect mistake_in("  water to 9 uL\nrecipe eel from trout\n  buffer to 9 uL")
     == "9: only one line of a recipe can top it up with 'to'"
 }
+
+test "a '#' in a sample's code doesn't turn the rest of its line into a comment" {
+  site = each("site#", "site #")
+  expect mistake_in("  sample 2 uL\nsample {site}1, {site}2 have 5 uL\ntest all with trout")
+    == "9: a name can't have '#', and a comment needs a space on each side of it"
+}
