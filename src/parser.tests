@@ -106,3 +106,18 @@ test "a '#' in a sample's code doesn't turn the rest of its line into a comment"
   expect mistake_in("  sample 2 uL\nsample {site}1, {site}2 have 5 uL\ntest all with trout")
     == "9: a name can't have '#', and a comment needs a space on each side of it"
 }
+
+test "whatever is in a name, its line is read to the end or else refused" {
+  symbol = Char(u8(each(0x21..=0x7e)))
+  if symbol == ',' { return }  // It separates names.
+  name = each("s{symbol}", "s{symbol}a", "s{symbol}1", "{symbol}1")
+  found = parse_lines(
+    "  sample 2 uL\nsample mill, pond, {name} have 7 uL\ntest all with trout"
+  ) catch mistake {
+    expect mistake.line == 9 and symbol is not ('a'..='z' | 'A'..='Z' | '0'..='9')
+    return
+  }
+
+  expect found.samples[2..].map(sample => (sample.name, sample.has))
+    == [("mill", 7), ("pond", 7), (name, 7)]
+}
