@@ -44,6 +44,8 @@ blank water with trout, eel repeats 2        # water takes the sample's place
 - `unusable` is what can't be drawn from a tube. If it's left out, the `tubes` line's applies.
 - `repeats` is the number of wells for each sample with each recipe, and is 1 if it's left out.
 - Declare a name above the lines that use it. Only a recipe's lines are indented.
+- `#` begins a comment. After other words it needs a space before it, and can't have a digit right
+  after it, so that `site#1` and `site #1` are refused and not read as `site`.
 
 Declare a field blank, an extraction blank or a positive control as a `sample`, so that it's handled
 as one.

@@ -16,7 +16,7 @@ pub type Line { pub readonly number: Int, words: List<Text>, at: Size = 0 }
 pub fn statements(text: Str) -> List<Statement> {
   var found = List<Statement>()
   for at, source in text.trim_prefix("\u{feff}").lines() {
-    (code, _) = source.cut('#')
+    code = without_comment(source, number: at + 1)
     words = unicode.words(code.replace(",", " , ")).map(word => copy word)
     var line = Line { number: at + 1, words }
     if line.is_done() { continue }
@@ -34,6 +34,23 @@ pub fn statements(text: Str) -> List<Statement> {
   }
 
   found
+}
+
+// A '#' is refused where it could be meant as part of a name, as in site#1 or site #1.
+fn without_comment(source: Str, number: Int) -> Str {
+  (code, some(comment)) = source.cut('#') else return source
+  if unicode.trim(code).is_empty() { return code }
+
+  ends_a_word = code.chars.last() is some(before) and not before.is_space()
+  starts_a_number = comment.chars.first() is some(after) and after.is_digit()
+  if ends_a_word or starts_a_number {
+    fail Mistake {
+      line: number,
+      message: "a name can't have '#', and a comment needs a space on each side of it",
+    }
+  }
+
+  code
 }
 
 pub fn Line.mistake(self, message: Str) -> Mistake { Mistake { line: @number, message } }

@@ -8,6 +8,12 @@ test "comments, blank lines and a byte-order mark are skipped, and lines keep th
   expect found[0].body.map(line => line.words) == [["water", "2", "uL"]]
 }
 
+test "a comment may have any text, once it has begun" {
+  source =
+    each("#1\nsample a", "\u{a0} #1\nsample a", "sample a #", "sample a\t#b", "sample a # b#1")
+  expect statements(source).map(statement => statement.line.words) == [["sample", "a"]]
+}
+
 test "only a recipe has indented lines" {
   expect statements(each("\n  water", "sample a\n  water")) fails Mistake {
     line: 2,
