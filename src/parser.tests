@@ -121,3 +121,11 @@ test "whatever is in a name, its line is read to the end or else refused" {
   expect found.samples[2..].map(sample => (sample.name, sample.has))
     == [("mill", 7), ("pond", 7), (name, 7)]
 }
+
+test "a comment doesn't swallow a line that follows a carriage return or a line separator" {
+  line_break = each("\r", "\u{2028}")
+  found = parse_lines(
+    "  sample 2 uL\n  water 8 uL # sterile{line_break}  probe 1 uL\ntest all with trout"
+  )
+  expect found.recipes[0].total() == 11
+}
