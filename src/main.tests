@@ -137,3 +137,16 @@ test "the same holds for a full plate of nested mixes, with each kit" {
     expect compile(survey.source()).report.contains("of mix 2 in")
   }
 }
+
+fn printed_for(source: Str) -> Text {
+  compile(source).report catch mistake { "{mistake.line else 0}: {mistake.message}" }
+}
+
+// These are all the line breaks that Unicode makes mandatory.
+test "a survey means the same with comments, whatever ends its lines" (seed: u64) {
+  source = busy_surveys.from_seed(seed).source()
+  expected = printed_for(source)
+  for ending in ["\n", "\r\n", "\r", "\u{b}", "\u{c}", "\u{85}", "\u{2028}", "\u{2029}"] {
+    expect printed_for(source.replace("\n", " # note{ending}")) == expected
+  }
+}
