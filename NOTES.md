@@ -36,6 +36,7 @@
 - One transfer uses one pipette: the smallest of those that need the fewest strokes.
 - Names ignore case. They begin with a letter or a digit, and may also have `-`, `_`, `.`, `/` and
   `+`. `all`, `blank` and `sample` can't be names.
+- Any of Unicode's line breaks ends a line, such as a lone CR or U+2028.
 - `all` is the samples that are declared above its line.
 - A plate has at most 32 rows and 48 columns, a volume is at most 1000 mL, and a spare at most 100%.
 - Only a file's first mistake is reported, but all the tubes that are short are named together.

@@ -15,7 +15,7 @@ pub type Line { pub readonly number: Int, words: List<Text>, at: Size = 0 }
 
 pub fn statements(text: Str) -> List<Statement> {
   var found = List<Statement>()
-  for at, source in text.trim_prefix("\u{feff}").lines() {
+  for at, source in with_plain_line_breaks(text.trim_prefix("\u{feff}")).lines() {
     code = without_comment(source, number: at + 1)
     words = unicode.words(code.replace(",", " , ")).map(word => copy word)
     var line = Line { number: at + 1, words }
@@ -34,6 +34,15 @@ pub fn statements(text: Str) -> List<Statement> {
   }
 
   found
+}
+
+// An editor may show any of these as a new line. CR LF comes first, so that it counts as one.
+const line_breaks: List<Text> = ["\r\n", "\r", "\u{b}", "\u{c}", "\u{85}", "\u{2028}", "\u{2029}"]
+
+fn with_plain_line_breaks(text: Str) -> Text {
+  var plain = copy text
+  for line_break in line_breaks { plain = plain.replace(line_break, "\n") }
+  plain
 }
 
 // A '#' is refused where it could be meant as part of a name, as in site#1 or site #1.
