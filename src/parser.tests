@@ -129,3 +129,9 @@ test "a comment doesn't swallow a line that follows a carriage return or a line 
   )
   expect found.recipes[0].total() == 11
 }
+
+test "a recipe's line that isn't indented doesn't declare a sample" {
+  expect mistake_in(
+    "  sample 2 uL\nrecipe eel from trout\n  probe 1 uL\nsample 5uL\ntest all with eel"
+  ) == "11: this looks like a line of the recipe above, but it isn't indented"
+}
