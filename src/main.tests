@@ -150,3 +150,16 @@ test "a survey means the same with comments, whatever ends its lines" (seed: u64
     expect printed_for(source.replace("\n", " # note{ending}")) == expected
   }
 }
+
+test "a recipe's line that has lost its indent is refused at that line" (seed: u64) {
+  source = busy_surveys.from_seed(seed).source().replace(" uL", each(" uL", "uL"))
+  if refusal(source) is not none { return }
+
+  lines = source.lines()
+  for at, line in lines {
+    if not line.starts_with(" ") { continue }
+    var slipped = copy lines
+    slipped[at] = line.trim()
+    expect printed_for(slipped.join("\n")).starts_with("{at + 1}: ")
+  }
+}
