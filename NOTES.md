@@ -37,6 +37,8 @@
 - Names ignore case. They begin with a letter or a digit, and may also have `-`, `_`, `.`, `/` and
   `+`. `all`, `blank` and `sample` can't be names.
 - Any of Unicode's line breaks ends a line, such as a lone CR or U+2028.
+- Right below a recipe, a line such as `sample 5uL` that isn't indented is refused, though `5uL`
+  could be a name.
 - `all` is the samples that are declared above its line.
 - A plate has at most 32 rows and 48 columns, a volume is at most 1000 mL, and a spare at most 100%.
 - Only a file's first mistake is reported, but all the tubes that are short are named together.

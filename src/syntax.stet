@@ -21,19 +21,29 @@ pub fn statements(text: Str) -> List<Statement> {
     var line = Line { number: at + 1, words }
     if line.is_done() { continue }
 
+    follows_recipe = found.last()?.keyword == :recipe
     if code.chars.first() is some(first) and first.is_space() {
-      if found.last()?.keyword != :recipe {
-        fail line.mistake("only a recipe's lines are indented")
-      }
-
+      if not follows_recipe { fail line.mistake("only a recipe's lines are indented") }
       found[found.size - 1].body.push(line)
     } else {
       keyword = line.keyword()
+
+      // 5uL is a name too, so `sample 5uL` would otherwise declare a sample.
+      if follows_recipe and keyword == :sample and has_only_a_volume_left(line) {
+        fail line.mistake("this looks like a line of the recipe above, but it isn't indented")
+      }
+
       found.push(Statement { keyword, line })
     }
   }
 
   found
+}
+
+fn has_only_a_volume_left(take line: Line) -> Bool {
+  _ = line.accept("to")
+  _ = line.volume_or_zero() catch _ { return false }
+  line.is_done()
 }
 
 // An editor may show any of these as a new line. CR LF comes first, so that it counts as one.

@@ -23,6 +23,11 @@ test "only a recipe has indented lines" {
   expect statements("recipe a\nwater 2 uL") fails Mistake { line: 2, .. }
 }
 
+test "a name may look like a volume, where it can't be a recipe's line" {
+  source = each("recipe a\nrecipe 20uL", "recipe a\nsample 5mL, 50mL", "sample a\nsample 5mL")
+  expect statements(source).size == 2
+}
+
 test "names are separated by commas" {
   var line = line_of("Rhône,2027/03-a , b_1.2 with")
   expect line.names() == ["Rhône", "2027/03-a", "b_1.2"]
