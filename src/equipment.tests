@@ -40,3 +40,8 @@ test "impossible or repeated equipment is refused" {
   expect mistake_with(3, lines[0]) == "4: 'plate' was already given on line 1"
   expect mistake_with(3, lines[1]) == "4: there's already a pipette called 'P20'"
 }
+
+test "pipettes' names ignore case, as other names do" {
+  expect mistake_with(3, "pipette p20 from 1 uL to 5 uL")
+    == "4: there's already a pipette called 'p20'"
+}
