@@ -35,7 +35,7 @@
 - A sample's volume that no pipette can measure is refused, since a sample is never premixed.
 - One transfer uses one pipette: the smallest of those that need the fewest strokes.
 - Names ignore case. They begin with a letter or a digit, and may also have `-`, `_`, `.`, `/` and
-  `+`. `all`, `blank` and `sample` can't be names.
+  `+`. No ingredient, sample or recipe can be called `all`, `blank` or `sample`.
 - Any of Unicode's line breaks ends a line, such as a lone CR or U+2028.
 - Right below a recipe, a line such as `sample 5uL` that isn't indented is refused, though `5uL`
   could be a name.

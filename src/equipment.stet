@@ -1,4 +1,5 @@
 // The plate, pipettes and tubes that a recipe file declares.
+import unicode
 import ./pipettes { Pipette }
 import ./syntax { Keyword, Line, Mistake, Statement }
 import ./volume { Amount, Volume }
@@ -64,7 +65,7 @@ fn read_pipettes(statements: [Statement]) -> List<Pipette> {
   for statement in statements {
     if statement.keyword != :pipette { continue }
     pipette = read_pipette(statement.line)
-    if found.any(other => other.name == pipette.name) {
+    if found.any(other => unicode.name_key(other.name) == unicode.name_key(pipette.name)) {
       fail statement.line.mistake("there's already a pipette called '{pipette.name}'")
     }
 
