@@ -135,3 +135,8 @@ test "a recipe's line that isn't indented doesn't declare a sample" {
     "  sample 2 uL\nrecipe eel from trout\n  probe 1 uL\nsample 5uL\ntest all with eel"
   ) == "11: this looks like a line of the recipe above, but it isn't indented"
 }
+
+test "a sample that has nothing to top up isn't called missing" {
+  expect mistake_in("  water 20 uL\n  sample to 20 uL\ntest all with trout")
+    == "7: recipe 'trout' leaves no room for its sample in 20 µL"
+}
