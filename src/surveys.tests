@@ -279,8 +279,10 @@ fn recipe_of(name: Str, lines: Lines) -> Recipe {
     "recipe '{name}' has {shown(fixed)} before it's topped up to {shown(total)}"
   } else if total > well_capacity {
     "recipe '{name}' comes to {shown(total)}, but a well holds {shown(well_capacity)}"
-  } else if sample == 0 {
+  } else if not lines.has("sample") {
     "recipe '{name}' needs a line such as 'sample 2 uL'"
+  } else if sample == 0 {
+    "recipe '{name}' leaves no room for its sample in {shown(total)}"
   } else {
     none
   }
