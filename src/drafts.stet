@@ -106,8 +106,13 @@ pub fn Draft.finish(self, well_capacity: Amount) -> Recipe {
     fail @mistake("comes to {volume.show(total)}, but a well holds {volume.show(well_capacity)}")
   }
 
+  if not @entries.any(entry => entry.ingredient is none) {
+    fail @mistake("needs a line such as 'sample 2 uL'")
+  }
+
   (doses, for_sample) = amounts(@entries, top_up: total - fixed)
-  sample_volume = for_sample else fail @mistake("needs a line such as 'sample 2 uL'")
+  sample_volume =
+    for_sample else fail @mistake("leaves no room for its sample in {volume.show(total)}")
   proof adds_up(@entries, (total - fixed).units)
   Recipe { name: @name, line: @line, doses, sample_volume }
 }
