@@ -33,3 +33,11 @@ test "a full tube isn't blamed if it could be made, but its portion couldn't be 
     message: "no pipette can measure 0.2 µL of primer for recipe 'trout', and no way was found to premix it",
   }
 }
+
+test "a full tube isn't blamed if there's nothing to mix the ingredient with" {
+  lines = "recipe trout\n  probe 0.2 uL\n  sample 2 uL\ntest all with trout"
+  expect compile(experiment_of(lines)) fails Mistake {
+    line: 7,
+    message: "no pipette can measure 0.2 µL of probe for recipe 'trout', and no way was found to premix it",
+  }
+}
