@@ -54,8 +54,9 @@ pub fn check(message: Str, lab: Lab, wanted: [WantedWell]) {
   expect is_dose and not can_supply(lab, recipe.doses.values())
   if excuse == ", and no way was found to premix it" { return }
 
-  // Whatever it's mixed with, a tube can't hold an amount of it that can be measured.
-  expect excuse == ", even in a mix that fills a tube"
+  // There's something to mix it with. But whichever that is, a tube can't hold an amount of it that
+  // can be measured.
+  expect excuse == ", even in a mix that fills a tube" and recipe.doses.size > 1
   for other, partner in recipe.doses {
     if other == liquid { continue }
     for portions in 1..=lab.tube_capacity / (volume + partner) {
