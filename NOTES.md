@@ -31,7 +31,8 @@
   small to measure, the recipe gets one mix of its own. That has all its ingredients, or else those
   that can't be measured with any of the 8 smallest others. If none of those works, it's refused.
 - Such a refusal says "even in a mix that fills a tube" only of an ingredient that no tube of mix
-  could hold a measurable amount of. Otherwise it says that no way was found to premix it.
+  could hold a measurable amount of. Otherwise, or if the recipe has nothing to mix it with, it says
+  that no way was found to premix it.
 - A sample's volume that no pipette can measure is refused, since a sample is never premixed.
 - One transfer uses one pipette: the smallest of those that need the fewest strokes.
 - Names ignore case. They begin with a letter or a digit, and may also have `-`, `_`, `.`, `/` and

@@ -53,15 +53,13 @@ pub fn largest_batch(parts: [Part], least: Int, most: Int, equipment: Equipment)
   none
 }
 
-// Whether a dose can't be measured alone, nor for any tube of it and other parts of its recipe.
+// Whether a dose can't be measured alone, nor for any tube of it and other parts of its recipe. The
+// tube isn't what's at fault if there are no others, so then this is false.
 pub fn is_beyond_any_mix(dose: Dose, recipe: Recipe, equipment: Equipment) -> Bool {
   // A tube holds the most portions if it only has the smallest of the others.
   others = recipe.doses.filter(other => other.ingredient != dose.ingredient)
-  most = if others.map(other => other.volume).min() is some(smallest) {
-    equipment.tubes.capacity.units / (dose.volume + smallest).units
-  } else {
-    1
-  }
+  smallest = others.map(other => other.volume).min() else return false
+  most = equipment.tubes.capacity.units / (dose.volume + smallest).units
 
   part = Part { component: :ingredient(dose.ingredient), volume: dose.volume }
   smallest_batch([part], 1, max(most, 1), equipment) is none
