@@ -59,7 +59,8 @@ The proofs begin once the file's words have been read, and end before the plan i
 
 Proved:
 - A recipe has its own lines, and those of the recipe that it's `from` that they don't replace. Its
-  volumes are the ones on those lines, and it comes to exactly the volume after `to`.
+  volumes are the ones on those lines, and it comes to exactly the volume after `to`. Those lines
+  are only refused if two of them have `to`, or if they can't fill a well.
 - Each sample and blank gets as many wells with each recipe as were asked for, and no other well is
   assigned. The plate is only called too small if it is.
 - A tip that has touched a sample makes no other stroke. A tip only goes back to a tube if it has

@@ -32,6 +32,12 @@ pub fn Draft.new(name: Str, line: Int, own: [Entry], inherited: [Entry]) -> Draf
     }
   }
 
+  // It's only refused if two of those lines would top it up.
+  claim fails
+    == (own.count(entry => entry.tops_up) + inherited.count(
+      base => base.tops_up and own.all(mine => mine.ingredient != base.ingredient)
+    ) > 1)
+
   kept = inherited.filter(base => not own.any(entry => entry.ingredient == base.ingredient))
   entries = own + kept
   if entries.count(entry => entry.tops_up) > 1 {
