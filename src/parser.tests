@@ -62,6 +62,12 @@ test "names are declared once, before they're used" {
   expect mistake_in("test weir, weir with trout") == "8: 'weir' is listed twice"
 }
 
+test "a word that the language or the plate map uses can't be a name" {
+  name = each("all", "ALL", "blank", "BLANK", "sample", "Sample")
+  expect mistake_in("{each("ingredient", "sample", "recipe")} {name}")
+    == "8: '{name}' can't be used as a name"
+}
+
 test "a recipe that can't fill a well is refused" {
   expect mistake_in("  water 2 uL\n  water 3 uL") == "9: this is already in the recipe"
   expect mistake_in("  water to 9 uL\n  buffer to 9 uL")

@@ -1,7 +1,7 @@
-import ./examples { experiment_of }
+import ./examples { experiment_of, usual_equipment }
 
-fn map_of(lines: Str) -> List<Text> {
-  experiment = experiment_of(lines)
+fn map_of(lines: Str, equipment: Str = usual_equipment) -> List<Text> {
+  experiment = experiment_of(lines, equipment)
   draw(experiment, layout.assign(experiment)).lines().map(line => copy line)
 }
 
@@ -30,4 +30,11 @@ test "a map that's too wide for a page is cut between columns" {
     "{name} {name}",
     "B - -",
   ]
+}
+
+test "the rows after Z are labeled as their wells are named" {
+  tall = usual_equipment.replace("2 x 4", "32 x 1")
+  lines = map_of("recipe trout\n  sample 2 uL\nblank water with trout", tall)
+  expect lines[26..]
+    == ["Z   -", "AA  -", "AB  -", "AC  -", "AD  -", "AE  -", "AF  BLANK", "    trout"]
 }

@@ -15,4 +15,9 @@ test "what's shown reads back the same" (amount: Amount) {
   expect parse(digits(amount), "uL") == amount
 }
 
+test "a milliliter is a thousand microliters" (amount: Amount) {
+  milliliters_text = "{amount.units / 100_000}.{(amount.units % 100_000).zero_pad(5)}"
+  expect parse(milliliters_text, "mL") == amount
+}
+
 expect show(100) == "100 µL" and show(0.5) == "0.5 µL" and show(0) == "0 µL"
