@@ -1,12 +1,27 @@
 # Notes
 
 ## Open questions
+- **Should every tube of mix have a blank?** Blanks are served last, so when a recipe needs more
+  than one tube they usually all draw from the last, or from none. With 18 µL of mix for each of 82
+  wells and one blank, and 1.5 mL tubes, the samples share a tube and the blank is filled from the
+  stocks. It then can't show that the tube was contaminated, and there's no warning. The alternative
+  is to spread the blanks over the tubes, and warn when there are too few.
+- **Should it give up a mix to fit a tube that's short?** A mix takes more than its wells receive.
+  Three wells of water 5 µL, buffer 2 µL and probe 1 µL are refused if the probe has 3 µL above its
+  remainder, since a tube of mix with 10 µL unusable takes 5 µL of it. The alternative is a plan
+  with no such mix, which has more steps and no spare.
 - **Should a recipe file ever fill more than one plate?** The spec says "a plate", and each plate
   needs blanks of its own, so a file that needs more wells than its plate has is refused.
 - **Does a pipette's dial matter?** The spec only names volume limits. Volumes are exact to
   0.01 µL, which is finer than a large pipette can be set.
 - **How hard should it try to premix an ingredient that's too small to measure?** It looks for one
-  mix, as described below. A recipe that only two separate mixes could serve is usually refused.
+  mix, as described below, so a recipe that needs two is usually refused. With pipettes from 0.5 µL
+  and 1.5 mL tubes, 0.4 µL of primer and 0.01 µL of probe in 50 µL is refused, though the two could
+  be mixed first and then added to the water. It does get that plan if two other recipes share them.
+- **Should a recipe that's never used get a warning?** An untested sample does. A recipe that's left
+  off the `test` lines, and is no other's base, is passed over in silence.
+- **Should a name be allowed combining marks?** Only those that form one letter with the letter
+  before are, so most words in Hindi or Thai are refused.
 
 ## Rules that must always hold
 1. Every well receives exactly its recipe: each ingredient at its volume, and nothing else.
@@ -42,7 +57,8 @@
   could be a name.
 - `all` is the samples that are declared above its line.
 - A plate has at most 32 rows and 48 columns, a volume is at most 1000 mL, and a spare at most 100%.
-- Only a file's first mistake is reported, but all the tubes that are short are named together.
+- One mistake is reported at a time, and it needn't be the earliest in the file. All the tubes that
+  are short are named together.
 - A sample that isn't tested, or a recipe that's used with no blank, gets a warning on standard
   error. The plan is still printed.
 - A plate map that's wider than 100 characters is cut between columns.

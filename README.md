@@ -59,8 +59,8 @@ The proofs begin once the file's words have been read, and end before the plan i
 
 Proved:
 - A recipe has its own lines, and those of the recipe that it's `from` that they don't replace. Its
-  volumes are the ones on those lines, and it comes to exactly the volume after `to`. Those lines
-  are only refused if two of them have `to`, or if they can't fill a well.
+  volumes are the ones on those lines, and it comes to exactly the volume after `to`. Once read,
+  those lines are only refused if two of them have `to`, or if they can't fill a well.
 - Each sample and blank gets as many wells with each recipe as were asked for, and no other well is
   assigned. The plate is only called too small if it is.
 - A tip that has touched a sample makes no other stroke. A tip only goes back to a tube if it has
@@ -81,8 +81,8 @@ mixed when it's drawn from. [src/liquids.stet](src/liquids.stet) states them exa
 planner's work always passes is only tested. If it didn't, the program would panic and print no plan.
 
 Only tested:
-- Reading the file: its words, numbers and units, and which ingredients, samples and recipes each
-  line refers to.
+- Reading the file: its words, numbers and units, which lines are a recipe's own and which are its
+  base's, and which ingredients, samples and recipes each line refers to.
 - Where on the plate each well goes, the choice of mixes, the spare, and that a mix is finished
   before it's used.
 - That a recipe is only refused as unmeasurable if no single mix would help it, for recipes of up to
