@@ -68,6 +68,12 @@ pub fn read_map(report: Str) -> Map<Text, (Text, Text)> {
   wells
 }
 
+// The wells and tubes that a tube is pipetted into, in the order of the steps.
+pub fn filled_from(report: Str, tube: Str) -> List<Text> {
+  steps = section(report, "TRANSFERS\n", "TIPS").map(line => cells(line))
+  steps.filter(step => step.get(1) == tube).map(step => Text(step[2]))
+}
+
 // Starts each tube with what it has, or else with no more than the plan says that it needs, and
 // follows the steps.
 pub fn follow(report: Str, lab: Lab) -> Bench {

@@ -17,3 +17,23 @@ pub fn source(lines: Str, equipment: Str = usual_equipment) -> Text {
 pub fn experiment_of(lines: Str, equipment: Str = usual_equipment) -> Experiment {
   parser.parse(source(lines, equipment))
 }
+
+// One tube of mix serves 82 wells, which is just what the samples take.
+pub fn full_tube_with(blanks: Int) -> Text {
+  """
+    plate 8 x 12 wells of 200 uL
+    pipette P10 from 0.5 uL to 10 uL
+    pipette P200 from 10 uL to 200 uL
+    pipette P1000 from 100 uL to 1000 uL
+    tubes of 1.5 mL unusable 10 uL
+    ingredient water, master-mix, assay
+    sample weir, ford
+    recipe trout
+      master-mix 10 uL
+      assay 1 uL
+      sample 2 uL
+      water to 20 uL
+    test all with trout repeats 41
+    blank water with trout repeats {blanks}
+    """
+}

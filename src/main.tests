@@ -50,6 +50,25 @@ test "warnings go to standard error, and don't stop the plan" with scenarios {
   })
 }
 
+// The wells from A1 to G9 of a plate of 96.
+fn first_81_wells() -> List<Text> {
+  List.filled_by(81, at => "{Char('A' + u8(at / 12))}{at % 12 + 1}")
+}
+
+test "each tube of mix that fills a sample's well fills a blank too" {
+  output = compile(examples.full_tube_with(blanks: 6))
+  expect bench.filled_from(output.report, "mix 2") == ["G10", "H8", "H9", "H10", "H11", "H12"]
+  expect bench.filled_from(output.report, "mix 1") == first_81_wells() + ["H7"]
+  expect output.warnings == []
+}
+
+test "an only blank is filled from the mix, and the last sample's well from the stocks" {
+  output = compile(examples.full_tube_with(blanks: 1))
+  expect bench.filled_from(output.report, "assay") == ["mix 1", "G10"]
+  expect bench.filled_from(output.report, "mix 1") == first_81_wells() + ["H12"]
+  expect output.warnings == []
+}
+
 fn refusal(source: Str) -> Text? {
   _ = compile(source) catch mistake { return mistake.message }
   none
