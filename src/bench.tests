@@ -16,7 +16,13 @@ pub data Lab {
 pub data Stock { has: Int?, unusable: Int }
 
 // A single stroke of a mix needn't hold a whole number of hundredths of each liquid.
-pub data Vessel { level: Int = 0, liquids: Map<Text, F64> = Map(), given_to_wells: Int = 0 }
+pub data Vessel {
+  level: Int = 0,
+  liquids: Map<Text, F64> = Map(),
+  given_to_wells: Int = 0,
+  // The tubes of mix that were pipetted into it.
+  mixes: Set<Text> = Set(),
+}
 
 pub data Bench {
   vessels: Map<Text, Vessel> = Map(),
@@ -179,6 +185,7 @@ fn Bench.do_stroke(edit self, from: Str, to: Str, volume: Int, lab: Lab) {
   edit target = @vessels.get_or_insert(to, Vessel {})
   for liquid, amount in moved { target.liquids.get_or_insert(liquid, 0.0) += amount }
   target.level += volume
+  if @promised.has(from) { target.mixes.add(from) }
   expect not to.starts_with("mix") or target.level <= lab.tube_capacity
   @tip.extend(target.liquids.keys())
 }

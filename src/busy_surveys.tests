@@ -76,3 +76,25 @@ pub fn from_seed(seed: u64) -> Survey {
     variations: List.filled_by(rng.between(1, 5), _ => variation(edit rng)),
   }
 }
+
+// Its recipes are much alike and all have blanks, and a tube serves only a few of their wells.
+pub fn crowded(seed: u64) -> Survey {
+  var rng = random.new(seed)
+  variations = List.filled_by(rng.between(1, 4), _ => {
+    blanks = Request { subjects: :blanks(:water, []), repeats: rng.between(1, 3) }
+    samples = Request { subjects: :samples(:weir, []), repeats: rng.between(1, 3) }
+    Variation {
+      follows_last: rng.chance(0.5),
+      changes: doses(edit rng, 1),
+      sample: :usual,
+      requests: [blanks, samples, request(edit rng)],
+    }
+  })
+
+  Survey {
+    kit: pick(edit rng, [Kit.small_tubes, :tiny_tubes, :wasteful]),
+    spare: pick(edit rng, [0, 5, 30]),
+    base: [(Ingredient.water, Measure.large)] + doses(edit rng, 3),
+    variations,
+  }
+}

@@ -1,6 +1,7 @@
 // These tests run the real main on a simulated machine.
 import server/scenarios { CommandResult, run_command, write_file }
 import ./bench { Lab }
+import ./blanks
 import ./busy_surveys
 import ./examples
 import ./refusals
@@ -115,6 +116,7 @@ fn check_plan(report: Str, lab: Lab, wanted: [WantedWell]) -> Map<Text, Int> {
     expect plate.has(name) or finished.promised.has(name) or lab.stocks.has(name)
   }
 
+  blanks.check(finished, lab, plate)
   finished.drawn
 }
 
@@ -124,6 +126,10 @@ test "following a printed plan keeps every rule, and gives each well its recipe"
 
 test "the same holds for a busy survey" (seed: u64) {
   _ = check_survey(busy_surveys.from_seed(seed))
+}
+
+test "the same holds for a survey whose mixes take many tubes" (seed: u64) {
+  _ = check_survey(busy_surveys.crowded(seed))
 }
 
 // Without this, the tests above could pass on nothing but refusals.

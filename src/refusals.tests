@@ -8,12 +8,12 @@ fn can_move(lab: Lab, volume: Int) -> Bool {
   lab.pipettes.any((_, (least, most)) => volume <= most * (volume / least))
 }
 
-// Whether a tube of these volumes can be made at some size, and then supply one well.
-fn can_premix(lab: Lab, volumes: [Int]) -> Bool {
+// Whether a tube of these volumes can be made at some size, and then supply this many wells.
+pub fn can_premix(lab: Lab, volumes: [Int], wells: Int) -> Bool {
   portion = volumes.sum()
   if volumes.size < 2 or not can_move(lab, portion) { return false }
   any portions in 1..=lab.tube_capacity / portion {
-    ((portions - 1) * portion - lab.unusable) * 100 >= portion * lab.spare_percent
+    ((portions - wells) * portion - lab.unusable) * 100 >= wells * portion * lab.spare_percent
       and volumes.all(volume => can_move(lab, volume * portions))
   }
 }
@@ -30,7 +30,7 @@ fn splits(volumes: [Int]) -> List<(List<Int>, List<Int>)> {
 fn can_supply(lab: Lab, volumes: [Int]) -> Bool {
   splits(volumes).any(
     ((mixed, alone)) => alone.all(volume => can_move(lab, volume))
-      and (mixed.is_empty() or can_premix(lab, mixed))
+      and (mixed.is_empty() or can_premix(lab, mixed, wells: 1))
   )
 }
 
