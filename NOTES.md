@@ -1,11 +1,6 @@
 # Notes
 
 ## Open questions
-- **Should every tube of mix have a blank?** Blanks are served last, so when a recipe needs more
-  than one tube they usually all draw from the last, or from none. With 18 µL of mix for each of 82
-  wells and one blank, and 1.5 mL tubes, the samples share a tube and the blank is filled from the
-  stocks. It then can't show that the tube was contaminated, and there's no warning. The alternative
-  is to spread the blanks over the tubes, and warn when there are too few.
 - **Should it give up a mix to fit a tube that's short?** A mix takes more than its wells receive.
   Three wells of water 5 µL, buffer 2 µL and probe 1 µL are refused if the probe has 3 µL above its
   remainder, since a tube of mix with 10 µL unusable takes 5 µL of it. The alternative is a plan
@@ -40,6 +35,13 @@
   search is greedy, so it may miss the fewest transfers.
 - A tube of mix holds a whole number of portions. It's scaled up until every part can be measured,
   and a mix that's too large for one tube is made in several.
+- Sample wells fill those tubes one after another, in plate order. A recipe's first in each tube
+  brings along that recipe's next blank, while any are left, and the two begin the next tube if
+  there's no room for both. If no tube of that mix could serve two wells, the sample well goes alone.
+- Blanks that are left over are the last wells to be served.
+- A tube that saves no transfers and isn't needed for measuring isn't made. Its wells get its parts.
+- If a tube would have no blank of a recipe while one of them goes to a tube of that mix that isn't
+  made, the mix is shared out again, and such blanks are brought along once the others have run out.
 - `spare` applies to what wells draw from a mix, and not to stocks or to what other mixes draw.
 - A tube that's too short for the plan is reported, even if a plan with fewer mixes would fit it.
 - No dilution is planned. If the usual mixes can't bring a recipe's wells an ingredient that's too

@@ -4,16 +4,11 @@ import ./equipment { Equipment }
 import ./experiment { Experiment }
 import ./factoring { Factoring, Part }
 import ./layout { Reaction }
+import ./packing { Draw, Mix }
 import ./pipettes
 import ./sizing { Load }
-import ./transfers { Fill, Reagent, Target }
+import ./transfers { Fill, Reagent }
 import ./volume { Amount }
-
-// Some portions of a mix that a well or another tube is waiting for.
-data Draw { to: Target, portions: Size }
-
-// One tube's worth of draws.
-data Batch { draws: List<Draw> = [], load: Load = Load {} }
 
 type Planner {
   equipment: Equipment,
@@ -49,11 +44,13 @@ pub fn fills(experiment: Experiment, wells: [Reaction?]) -> List<Fill> {
   var planner = Planner { equipment }
   for well, assigned in wells {
     reaction = assigned else continue
-    planner.supply(factored.mixtures[reaction.recipe].parts, Draw { to: :well(well), portions: 1 })
+    draw = Draw { to: :well(well), portions: 1, reaction }
+    planner.supply(factored.mixtures[reaction.recipe].parts, draw)
   }
 
   for mix in reverse factored.mixes() {
-    planner.plan_mix(mix, factored.mixtures[mix].parts, limits[mix])
+    draws = planner.waiting.swap_remove(mix) else continue
+    planner.plan_mix(Mix { parts: factored.mixtures[mix].parts, limit: limits[mix] }, draws)
   }
 
   in_bench_order(planner.fills, planner.tube_count)
@@ -139,49 +136,23 @@ fn Planner.fill(edit self, from: Reagent, portion: Amount, draw: Draw) {
 }
 
 // All that use this mix have to be planned first.
-fn Planner.plan_mix(edit self, mix: Size, parts: [Part], limit: Int) {
-  draws = @waiting.swap_remove(mix) else return
-  portion = factoring.portion(parts)
+fn Planner.plan_mix(edit self, mix: Mix, draws: [Draw]) {
+  portion = factoring.portion(mix.parts)
 
   // Tubes are numbered here from the last that's made to the first.
-  for batch in reverse pack(draws, portion, limit, @equipment) {
-    is_worthwhile = factoring.saves_transfers(parts.size, batch.draws.size)
-    if not is_worthwhile
-        and batch.draws.all(draw => sizing.can_make(parts, draw.portions, @equipment)) {
-      for draw in batch.draws { @supply(parts, draw) }
+  for batch in reverse packing.pack(draws, mix, @equipment) {
+    if not batch.is_made(mix, @equipment) {
+      for draw in batch.draws { @supply(mix.parts, draw) }
       continue
     }
 
     needed = sizing.portions_needed(batch.load, portion, @equipment)
-    portions = sizing.smallest_batch(parts, needed, limit, @equipment)
+    portions = sizing.smallest_batch(mix.parts, needed, mix.limit, @equipment)
       else panic("a batch needs no more than the limit, which can be made")
     tube = @tube_count
     @tube_count += 1
-    @supply(parts, Draw { to: :mix(tube), portions })
+    @supply(mix.parts, Draw { to: :mix(tube), portions })
     for draw in batch.draws { @fill(:mix(tube), portion, draw) }
-  }
-}
-
-// Gives draws to one tube until it's full, and then starts another.
-fn pack(draws: [Draw], portion: Amount, limit: Int, equipment: Equipment) -> List<Batch> {
-  var batches = List<Batch>(), batch = Batch {}
-  for draw in draws {
-    if sizing.portions_needed(with_draw(batch.load, draw), portion, equipment) > limit {
-      batches.push(replace(edit batch, Batch {}))
-    }
-
-    batch.load = with_draw(batch.load, draw)
-    batch.draws.push(draw)
-  }
-
-  batches.push(batch)
-  batches
-}
-
-fn with_draw(load: Load, draw: Draw) -> Load {
-  match draw.to {
-    :well(_) => Load { ..load, for_wells: load.for_wells + draw.portions }
-    :mix(_) => Load { ..load, for_mixes: load.for_mixes + draw.portions }
   }
 }
 

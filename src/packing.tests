@@ -1,0 +1,106 @@
+import ./bench
+import ./parser
+import ./plan
+import ./report
+
+// Returns a line for each tube of the printed plan, such as "90 µL: A1, A2, mix 3".
+fn tubes_for(plate: Str, tubes: Str, lines: Str) -> List<Text> {
+  experiment = parser.parse("""
+    plate {plate} wells of 200 uL
+    pipette P10 from 0.5 uL to 10 uL
+    pipette P200 from 10 uL to 200 uL
+    tubes of {tubes} unusable 10 uL
+    ingredient water, master-mix, assay, probe
+    sample weir, ford, mill
+    {lines}
+    """)
+  printed = report.text(experiment, plan.compile(experiment))
+  printed.lines().filter_map(line => {
+    ["Make", amount, "µL", "of", "mix", number, ..] = line.words().list() else return none
+    "{amount} µL: {bench.filled_from(printed, "mix {number}").join(", ")}"
+  })
+}
+
+const qpcr: Str = "recipe qpcr\n  master-mix 10 uL\n  sample 2 uL\n  water to 20 uL"
+const trout: Str = "{qpcr}\nrecipe trout from qpcr\n  assay 1 uL"
+
+test "each recipe's blanks are spread over the tubes of its own mix" {
+  lines = """
+    spare 10%
+    {trout}
+    recipe eel from qpcr
+      probe 1 uL
+    test weir, ford with trout, eel repeats 3
+    blank water with trout, eel repeats 2
+    """
+  expect tubes_for("4 x 4", "110 uL", lines) == [
+    "90 µL: A1, A2, A3, D1",
+    "90 µL: A4, B1, B2, D2",
+    "90 µL: B3, B4, C1, D3",
+    "90 µL: C2, C3, C4, D4",
+  ]
+}
+
+test "a sample and its blank begin the next tube, if there's only room for one of them" {
+  lines = """
+    recipe low
+      master-mix 10 uL
+      water 7 uL
+      assay 1 uL
+      sample 2 uL
+    recipe high from low
+      sample 5 uL
+    test weir, ford with low, high
+    blank water with low, high
+    """
+  expect tubes_for("2 x 4", "100 uL", lines) == ["72 µL: A1, A2, B3", "72 µL: A3, A4, B4"]
+}
+
+test "the last tubes go without, if there are too few blanks" {
+  lines = "{trout}\ntest all with trout repeats 3\nblank water with trout repeats 2"
+  expect tubes_for("3 x 4", "100 uL", lines)
+    == ["90 µL: A1, A2, A3, C3", "90 µL: A4, B1, B2, C4", "72 µL: B3, B4, C1"]
+}
+
+test "a sample goes alone if no tube could serve two wells" {
+  recipe = "recipe trout\n  probe 0.25 uL\n  sample 2 uL\n  water to 20 uL"
+  expect tubes_for("1 x 4", "40 uL", "{recipe}\ntest weir with trout\nblank water with trout")
+    == ["36 µL: A1", "36 µL: A4"]
+}
+
+// A tube of 80 µL serves three wells of these, and one for fewer saves no transfers.
+const two_parts: Str = """
+  recipe low
+    master-mix 10 uL
+    water 8 uL
+    sample 2 uL
+  recipe high from low
+    sample 5 uL
+  """
+
+test "a blank is only taken back from a tube that isn't made if another tube would have none" {
+  lines =
+    "{two_parts}\ntest weir with low, high\ntest ford, mill with low\nblank water with low, high"
+  expect tubes_for("2 x 4", "80 uL", lines) == ["72 µL: A3, A4, B3"]
+
+  // The tube for A2 is full before the last wells of `low` are served, and they get no tube.
+  expect tubes_for("2 x 4", "80 uL", lines.replace("test ford,", "test ford with high\ntest ford,"))
+    == ["72 µL: A2, A3, B4"]
+}
+
+test "wells whose own tubes aren't made take the shared mix in plate order, with their blanks" {
+  lines = """
+    recipe base
+      master-mix 5 uL
+      assay 1 uL
+      probe 1 uL
+      sample 2 uL
+    recipe trout from base
+      water 10 uL
+    recipe eel from base
+      water 11 uL
+    test all with trout, eel
+    blank water with trout, eel
+    """
+  expect tubes_for("2 x 4", "42 uL", lines) == ["42 µL: A1, A2, A3, B3", "42 µL: A4, B1, B2, B4"]
+}
