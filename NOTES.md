@@ -42,6 +42,9 @@
 - A tube that saves no transfers and isn't needed for measuring isn't made. Its wells get its parts.
 - If a tube would have no blank of a recipe while one of them goes to a tube of that mix that isn't
   made, the mix is shared out again, and such blanks are brought along once the others have run out.
+- A tube takes what it needs of another mix from a single tube of that. If that would give each well
+  a tube to itself, and so keep a sample from its blank, it's made from the other mix's parts
+  instead, provided that it can then serve two wells.
 - `spare` applies to what wells draw from a mix, and not to stocks or to what other mixes draw.
 - A tube that's too short for the plan is reported, even if a plan with fewer mixes would fit it.
 - No dilution is planned. If the usual mixes can't bring a recipe's wells an ingredient that's too

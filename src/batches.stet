@@ -48,9 +48,15 @@ pub fn fills(experiment: Experiment, wells: [Reaction?]) -> List<Fill> {
     planner.supply(factored.mixtures[reaction.recipe].parts, draw)
   }
 
-  for mix in reverse factored.mixes() {
-    draws = planner.waiting.swap_remove(mix) else continue
-    planner.plan_mix(Mix { parts: factored.mixtures[mix].parts, limit: limits[mix] }, draws)
+  for at in reverse factored.mixes() {
+    draws = planner.waiting.swap_remove(at) else continue
+    var mix = Mix { parts: factored.mixtures[at].parts, limit: limits[at] }
+    if packing.keeps_blanks_apart(draws, mix, equipment)
+        and with_room_for_two(mix.parts, factored, limits, equipment) is some(roomier) {
+      mix = roomier
+    }
+
+    planner.plan_mix(mix, draws)
   }
 
   in_bench_order(planner.fills, planner.tube_count)
@@ -94,6 +100,24 @@ fn tube_limit(parts: [Part], limits: Map<Size, Int>, equipment: Equipment) -> In
 
   least = sizing.portions_needed(Load { for_wells: 1 }, portion, equipment)
   sizing.largest_batch(parts, least, most, equipment)
+}
+
+// The mixes that go into a tube can be all that stops it from serving two wells. This does without
+// one after another, starting with the largest, since a tube of that has the fewest portions.
+fn with_room_for_two(
+  take parts: List<Part>,
+  factored: Factoring,
+  limits: Map<Size, Int>,
+  equipment: Equipment,
+) -> Mix? {
+  loop {
+    largest = try parts.filter(part => part.component is :mix(_)).max_by(part => part.volume)
+    :mix(inner) = largest.component else never
+    parts = parts.filter(part => part != largest) + factored.mixtures[inner].parts
+    limit = tube_limit(parts, limits, equipment) else continue
+    mix = Mix { parts, limit }
+    if mix.can_serve_two(equipment) { return mix }
+  }
 }
 
 // Every combination of this many ingredients is tried, so each one more doubles the search.

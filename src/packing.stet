@@ -78,6 +78,13 @@ fn take_back_blank(edit batches: [Batch], sample: Draw, mix: Mix, equipment: Equ
   none
 }
 
+// Whether each well would get a tube to itself, though some sample has a blank to bring along.
+pub fn keeps_blanks_apart(draws: [Draw], mix: Mix, equipment: Equipment) -> Bool {
+  not mix.can_serve_two(equipment)
+    and not sizing.can_make(mix.parts, 1, equipment)
+    and draws.any(draw => draw.is_sample() and draws.any(other => other.vouches_for(draw)))
+}
+
 // Whether a batch gets a tube. If it doesn't, its draws get the parts of the mix.
 pub fn Batch.is_made(self, mix: Mix, equipment: Equipment) -> Bool {
   factoring.saves_transfers(mix.parts.size, @draws.size)
@@ -103,7 +110,7 @@ fn Mix.can_serve(self, load: Load, equipment: Equipment) -> Bool {
   sizing.portions_needed(load, factoring.portion(@parts), equipment) <= @limit
 }
 
-fn Mix.can_serve_two(self, equipment: Equipment) -> Bool {
+pub fn Mix.can_serve_two(self, equipment: Equipment) -> Bool {
   @can_serve(Load { for_wells: 2 }, equipment)
 }
 

@@ -104,3 +104,22 @@ test "wells whose own tubes aren't made take the shared mix in plate order, with
     """
   expect tubes_for("2 x 4", "42 uL", lines) == ["42 µL: A1, A2, A3, B3", "42 µL: A4, B1, B2, B4"]
 }
+
+test "a mix does without the one inside it, if that's what keeps a tube from serving two wells" {
+  lines = """
+    ingredient dye
+    {qpcr}
+      dye 1 uL
+    recipe trout from qpcr
+      assay 0.25 uL
+    recipe eel from qpcr
+      probe 0.25 uL
+    test weir with trout, eel
+    blank water with trout, eel
+    """
+  expect tubes_for("1 x 4", "60 uL", lines) == ["54 µL: A1, A3", "54 µL: A2, A4"]
+
+  // With no blank to bring along, nothing is gained.
+  expect tubes_for("1 x 4", "60 uL", lines.replace("blank water", "test ford"))
+    == ["36 µL: A1", "36 µL: A3", "36 µL: A2", "36 µL: A4"]
+}
