@@ -24,6 +24,10 @@
 3. A tip that has touched a sample never enters another sample or a shared ingredient.
 4. Blank controls never receive sample material, and no well receives another well's sample.
 5. Every stroke is within the limits of the pipette that makes it.
+6. Every tube of mix that's pipetted into a sample's well also reaches a blank of the same recipe,
+   directly or through another mix, or a warning says that it doesn't. No such warning is false.
+7. That warning is only given if the recipe has too few blanks to go round, or no tube of that mix
+   could serve two wells.
 
 ## Other rules
 - Samples fill the plate row by row from A1, in the order of the file, a recipe at a time, with

@@ -53,6 +53,20 @@ as one.
 In the transfer list, Tip says whether a step takes a new tip or keeps the same one, and Strokes
 says how to split a volume that's too large for one stroke.
 
+## Blanks and warnings
+
+A blank only vouches for its own recipe, and for the tubes that it was filled from. So when a mix
+takes several tubes, a recipe's first sample well in each tube brings along one of that recipe's
+blanks, while any are left. No blank is added or moved on the plate.
+
+Warnings go to standard error. The plan is still printed, and the exit code is 0.
+
+- `sample 'weir' isn't tested`
+- `recipe 'trout' has no blank`
+- `recipe 'trout' has no blank from mix 3`: that tube is pipetted into a sample's well of the recipe,
+  and reaches none of its blanks, directly or through another mix. Ask for more blanks, or use
+  larger tubes if one can't serve two wells.
+
 ## What's proved, and what isn't
 
 The proofs begin once the file's words have been read, and end before the plan is printed.
@@ -70,6 +84,8 @@ Proved:
   its unusable remainder. One whose volume is given by `have` isn't drawn below that remainder.
 - Each pipette's tip count is the number of tips that its steps use.
 - A step's strokes add up to its volume, and each is within its pipette's limits.
+- Every tube of mix that's pipetted into a sample's well and reaches no blank of that recipe is
+  found, and no other is. Turning those into warnings is only tested.
 
 Checked on every run, by replaying the plan before it's printed:
 - Every well ends with exactly its recipe, ingredient by ingredient, and the others stay empty. So a
@@ -87,6 +103,8 @@ Only tested:
   before it's used.
 - That a recipe is only refused as unmeasurable if no single mix would help it, for recipes of up to
   six ingredients, and that the message blames the right one. NOTES.md says how far the search goes.
+- Which tube each blank is filled from, and that a tube only goes without one if there are too few,
+  or if no tube of that mix could serve two wells.
 - The warnings, and printing.
 
 For those tests, a simulated technician follows the printed plans of generated surveys one stroke at

@@ -8,22 +8,31 @@ import ./surveys { Recipe, WantedWell }
 data Wells { recipe: Recipe, samples: List<Text> = [], blanks: List<Text> = [] }
 
 // A tube that's pipetted into a sample's well has to reach a blank of that recipe, unless there are
-// too few blanks or no tube of its mix could serve two wells.
-pub fn check(finished: Bench, lab: Lab, plate: Map<Text, WantedWell>) {
+// too few blanks or no tube of its mix could serve two wells. The warnings have to name just those.
+pub fn check(finished: Bench, lab: Lab, plate: Map<Text, WantedWell>, warnings: [Text]) {
   var by_recipe = Map<Text, Wells>()
   for name, well in plate {
     edit wells = by_recipe.get_or_insert(well.recipe.name, Wells { recipe: well.recipe })
     if well.is_blank { wells.blanks.push(name) } else { wells.samples.push(name) }
   }
 
-  for _, wells in by_recipe {
+  var expected = List<Text>()
+  for name, wells in by_recipe {
+    if wells.blanks.is_empty() {
+      expected.push("recipe '{name}' has no blank")
+      continue
+    }
+
     for tube, _ in finished.promised {
       if count_filled(finished, tube, wells.samples) == 0 { continue }
       if wells.blanks.any(blank => reaches(finished, tube, blank)) { continue }
       expect serves_only_one(finished, lab, tube, wells.recipe)
         or wells.blanks.all(blank => is_needed_elsewhere(finished, blank, tube, wells))
+      expected.push("recipe '{name}' has no blank from {tube}")
     }
   }
+
+  expect warnings.filter(warning => warning.contains("no blank")).sorted() == expected.sorted()
 }
 
 // How many of these wells a tube was pipetted into.

@@ -24,7 +24,7 @@ fn compile(source: [u8]) -> Output {
   compiled = plan.compile(experiment)
   Output {
     report: report.text(experiment, compiled),
-    warnings: warnings.find(experiment, compiled.wells),
+    warnings: warnings.find(experiment, compiled),
   }
 }
 

@@ -91,7 +91,7 @@ fn check_survey(survey: Survey) -> Outcome {
   }
 
   // What a tube has doesn't change the plan, so the plan without any `have` says what's enough.
-  drawn = check_plan(output.report, survey.lab(), wanted)
+  drawn = check_plan(output, survey.lab(), wanted)
   holdings = survey.holdings(drawn)
   if holdings.is_empty() { return :planned }
   (source, lab) = (survey.source(holdings), survey.lab(holdings))
@@ -100,15 +100,16 @@ fn check_survey(survey: Survey) -> Outcome {
     return :short
   }
 
-  expect check_plan(compile(source).report, lab, wanted) == drawn
+  expect check_plan(compile(source), lab, wanted) == drawn
   :planned
 }
 
 // Follows a printed plan, compares the plate with the wanted wells, and returns what was drawn.
-fn check_plan(report: Str, lab: Lab, wanted: [WantedWell]) -> Map<Text, Int> {
-  finished = bench.follow(report, lab)
+fn check_plan(output: Output, lab: Lab, wanted: [WantedWell]) -> Map<Text, Int> {
+  finished = bench.follow(output.report, lab)
   plate = surveys.plate_of(wanted)
-  expect bench.read_map(report) == Map.of_pairs(plate.map((name, well) => (name, well.label())))
+  expect bench.read_map(output.report)
+    == Map.of_pairs(plate.map((name, well) => (name, well.label())))
   for name, well in plate { expect finished.vessels[name].holds_exactly(well.contents()) }
 
   // No other well was touched.
@@ -116,7 +117,7 @@ fn check_plan(report: Str, lab: Lab, wanted: [WantedWell]) -> Map<Text, Int> {
     expect plate.has(name) or finished.promised.has(name) or lab.stocks.has(name)
   }
 
-  blanks.check(finished, lab, plate)
+  blanks.check(finished, lab, plate, output.warnings)
   finished.drawn
 }
 

@@ -11,6 +11,7 @@ import ./syntax { Mistake }
 import ./tips { Step }
 import ./transfers { Source, Transfer }
 import ./volume
+import ./vouching { TubeUse }
 
 pub data Plan {
   wells: List<Reaction?>,
@@ -18,6 +19,7 @@ pub data Plan {
   steps: List<Step>,
   // One for each pipette.
   tip_counts: List<Int>,
+  unvouched: Set<TubeUse>,
 }
 
 spec fn Plan.moves(self) -> [Transfer] { @steps.map(step => step.transfer) }
@@ -83,6 +85,16 @@ pub fn compile(experiment: Experiment) -> Plan {
     }
   }
 
+  // A tube of mix is listed if it's pipetted into a sample's well and reaches no blank of that
+  // recipe, and only then.
+  claim if succeeds {
+    every used: TubeUse {
+      result.unvouched.has(used)
+        == (vouching.fills_a_sample(result.wells, result.moves(), used)
+          and not vouching.reaches_a_blank(result.wells, result.moves(), used))
+    }
+  }
+
   wells = layout.assign(experiment)
   moves = transfers.list(experiment, wells, batches.fills(experiment, wells))
   if not audit.passes(experiment, wells, moves) { panic("the plan failed its own audit") }
@@ -92,7 +104,8 @@ pub fn compile(experiment: Experiment) -> Plan {
   }
 
   tip_counts = tips.count(steps, experiment.equipment.pipettes.size)
-  Plan { wells, supplies: supplies.list(experiment, moves), steps, tip_counts }
+  unvouched = vouching.unvouched(wells, moves)
+  Plan { wells, supplies: supplies.list(experiment, moves), steps, tip_counts, unvouched }
 }
 
 fn unmeasurable(experiment: Experiment, wells: [Reaction?], transfer: Transfer) -> Mistake {

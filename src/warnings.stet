@@ -1,9 +1,10 @@
-// Points out what's allowed in a recipe file, but is more likely to have been forgotten.
+// Points out what's allowed in a recipe file, but is more likely to have been forgotten, and the
+// tubes of mix that no blank vouches for.
 import ./experiment { Experiment }
-import ./layout { Reaction }
+import ./plan { Plan }
 
-pub fn find(experiment: Experiment, wells: [Reaction?]) -> List<Text> {
-  reactions = wells.filter_map(well => well)
+pub fn find(experiment: Experiment, compiled: Plan) -> List<Text> {
+  reactions = compiled.wells.filter_map(well => well)
   var warnings = List<Text>()
   for at, sample in experiment.samples {
     if not reactions.any(reaction => reaction.subject == :sample(at)) {
@@ -14,6 +15,12 @@ pub fn find(experiment: Experiment, wells: [Reaction?]) -> List<Text> {
   for at, recipe in experiment.recipes {
     if not reactions.any(reaction => reaction.recipe == at and reaction.subject is :blank(_)) {
       warnings.push("recipe '{recipe.name}' has no blank")
+      continue
+    }
+
+    tubes = compiled.unvouched.filter(used => used.recipe == at).map(used => used.tube)
+    for tube in tubes.sorted() {
+      warnings.push("recipe '{recipe.name}' has no blank from {plan.mix_name(tube)}")
     }
   }
 

@@ -1,8 +1,8 @@
-import ./examples { experiment_of }
+import ./examples { experiment_of, usual_equipment }
 
 fn warnings_for(requests: Str) -> List<Text> {
   experiment = experiment_of("recipe trout\n  sample 2 uL\nrecipe eel from trout\n{requests}")
-  find(experiment, layout.assign(experiment))
+  find(experiment, plan.compile(experiment))
 }
 
 test "an untested sample and a recipe with no blank are pointed out" {
@@ -12,4 +12,28 @@ test "an untested sample and a recipe with no blank are pointed out" {
 
 test "a recipe that's only a base needs no blank" {
   expect warnings_for("test all with eel\nblank water with eel") == []
+}
+
+fn warnings_with_tubes_of(capacity: Int, lines: Str) -> List<Text> {
+  equipment = usual_equipment.replace("2 x 4", "4 x 6").replace("1500", "{capacity}")
+  experiment = experiment_of(lines, equipment)
+  find(experiment, plan.compile(experiment))
+}
+
+const trout: Str = "recipe trout\n  buffer 10 uL\n  probe 1 uL\n  sample 2 uL\n  water to 20 uL"
+
+test "each tube that the blanks don't stretch to is named once, in order" {
+  lines = "sample mill\n{trout}\ntest all with trout repeats 3"
+  expect warnings_with_tubes_of(100, "{lines}\nblank water with trout repeats 3") == []
+  expect warnings_with_tubes_of(100, "{lines}\nblank water with trout repeats 2")
+    == ["recipe 'trout' has no blank from mix 3"]
+  expect warnings_with_tubes_of(100, "{lines}\nblank water with trout")
+    == ["recipe 'trout' has no blank from mix 2", "recipe 'trout' has no blank from mix 3"]
+  expect warnings_with_tubes_of(100, lines) == ["recipe 'trout' has no blank"]
+}
+
+test "a tube that can only serve one well is named" {
+  recipe = "recipe trout\n  probe 0.25 uL\n  sample 2 uL\n  water to 20 uL"
+  expect warnings_with_tubes_of(40, "{recipe}\ntest weir with trout\nblank water with trout")
+    == ["sample 'ford' isn't tested", "recipe 'trout' has no blank from mix 1"]
 }
