@@ -13,8 +13,6 @@
   mix, as described below, so a recipe that needs two is usually refused. With pipettes from 0.5 µL
   and 1.5 mL tubes, 0.4 µL of primer and 0.01 µL of probe in 50 µL is refused, though the two could
   be mixed first and then added to the water. It does get that plan if two other recipes share them.
-- **Should a recipe that's never used get a warning?** An untested sample does. A recipe that's left
-  off the `test` lines, and is no other's base, is passed over in silence.
 - **Should a name be allowed combining marks?** Only those that form one letter with the letter
   before are, so most words in Hindi or Thai are refused.
 
@@ -68,6 +66,9 @@
 - A plate has at most 32 rows and 48 columns, a volume is at most 1000 mL, and a spare at most 100%.
 - One mistake is reported at a time, and it needn't be the earliest in the file. All the tubes that
   are short are named together.
-- A sample that isn't tested, or a recipe that's used with no blank, gets a warning on standard
-  error. The plan is still printed.
+- A recipe with no sample wells gets a warning unless another is `from` it, whether or not it has
+  blanks, and whether or not that other one is tested.
+- A recipe with no blank at all gets one warning for that, and none for its tubes.
+- Warnings about samples come first. Those about recipes follow in the order of the `recipe` lines,
+  and one recipe's tubes go by their numbers.
 - A plate map that's wider than 100 characters is cut between columns.
