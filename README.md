@@ -62,6 +62,7 @@ blanks, while any are left. No blank is added or moved on the plate.
 Warnings go to standard error. The plan is still printed, and the exit code is 0.
 
 - `sample 'weir' isn't tested`
+- `recipe 'eel' isn't tested`: it has no sample wells, and no other recipe is `from` it.
 - `recipe 'trout' has no blank`
 - `recipe 'trout' has no blank from mix 3`: that tube is pipetted into a sample's well of the recipe,
   and reaches none of its blanks, directly or through another mix. Ask for more blanks, or use

@@ -8,7 +8,7 @@ import ./volume { Amount, Volume }
 pub data Entry { ingredient: Size?, volume: Amount, tops_up: Bool }
 
 // A recipe as it was written. One that's only a base for others needn't be able to fill a well.
-pub type Draft { name: Text, line: Int, pub readonly entries: List<Entry> }
+pub type Draft { pub readonly name: Text, line: Int, pub readonly entries: List<Entry> }
   claim has_no_repeats(@entries)
   claim @entries.count(entry => entry.tops_up) <= 1
 

@@ -13,6 +13,10 @@ pub data Dose { ingredient: Size, volume: Amount }
 // No two doses have the same ingredient.
 pub data Recipe { name: Text, line: Int, doses: List<Dose>, sample_volume: Amount }
 
+// A `recipe` line. It only has a `recipe` in the experiment if a request names it, and it `is_base`
+// if another is `from` it.
+pub data Heading { name: Text, recipe: Size?, is_base: Bool }
+
 // What fills a recipe's place for a sample. A blank names the ingredient that stands in for one.
 pub type Subject = sample(Size) | blank(Size)
 
@@ -26,6 +30,8 @@ pub data Experiment {
   ingredients: List<Stock> = [],
   samples: List<Stock> = [],
   recipes: List<Recipe> = [],
+  // In the order of the file, which `recipes` needn't be.
+  headings: List<Heading> = [],
   requests: List<Request> = [],
 }
 

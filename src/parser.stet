@@ -2,7 +2,7 @@
 import unicode
 import ./drafts { Draft, Entry }
 import ./equipment
-import ./experiment { Experiment, Request, Stock, Subject }
+import ./experiment { Experiment, Heading, Request, Stock, Subject }
 import ./syntax { Line, Mistake }
 import ./volume { Volume }
 
@@ -23,6 +23,8 @@ type Parser {
   drafts: List<Draft> = [],
   // A recipe only joins the experiment when a request names it. This finds it there by its draft.
   used_drafts: Map<Size, Size> = Map(),
+  // The drafts that others are `from`.
+  bases: Set<Size> = Set(),
 }
   claim every draft, recipe in @used_drafts {
     draft < @drafts.size
@@ -51,7 +53,16 @@ pub fn parse(text: Str) -> Experiment {
     }
   }
 
+  parser.experiment.headings = parser.headings()
   parser.experiment
+}
+
+fn Parser.headings(self) -> List<Heading> {
+  List.filled_by(@drafts.size, draft => Heading {
+    name: @drafts[draft].name,
+    recipe: @used_drafts.get(draft),
+    is_base: @bases.has(draft),
+  })
 }
 
 fn Parser.declare(edit self, line: Line, name: Str, kind: Kind, index: Size) {
@@ -122,10 +133,12 @@ fn Parser.read_recipe(edit self, take heading: Line, body: [Line]) {
 }
 
 // Returns the lines of the recipe that's named after 'from', if there is one.
-fn Parser.read_base(self, edit heading: Line) -> List<Entry> {
+fn Parser.read_base(edit self, edit heading: Line) -> List<Entry> {
   if not heading.accept("from") { return [] }
-  base = heading.name()
-  @drafts[@find(heading, base, :recipe)].entries
+  name = heading.name()
+  base = @find(heading, name, :recipe)
+  @bases.add(base)
+  @drafts[base].entries
 }
 
 fn Parser.read_entry(self, take line: Line) -> Entry {

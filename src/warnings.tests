@@ -14,6 +14,27 @@ test "a recipe that's only a base needs no blank" {
   expect warnings_for("test all with eel\nblank water with eel") == []
 }
 
+test "a recipe that's left off the test lines is pointed out, even if it has blanks" {
+  blanks = each("trout", "trout, eel")
+  expect warnings_for("test all with trout repeats 2\nblank water with {blanks}")
+    == ["recipe 'eel' isn't tested"]
+}
+
+test "a base needn't be tested, even if it has blanks or what's built on it isn't tested" {
+  expect warnings_for("test all with eel\nblank water with trout, eel") == []
+  expect warnings_for("test all with trout\nblank water with trout\nrecipe pike from EEL")
+    == ["recipe 'pike' isn't tested"]
+}
+
+test "samples come first, and then recipes in the order that they're declared" {
+  expect warnings_for("recipe pike from trout\ntest weir with pike, trout") == [
+    "sample 'ford' isn't tested",
+    "recipe 'trout' has no blank",
+    "recipe 'eel' isn't tested",
+    "recipe 'pike' has no blank",
+  ]
+}
+
 fn warnings_with_tubes_of(capacity: Int, lines: Str) -> List<Text> {
   equipment = usual_equipment.replace("2 x 4", "4 x 6").replace("1500", "{capacity}")
   experiment = experiment_of(lines, equipment)
