@@ -25,3 +25,23 @@ grep -qE ' s1535 +AF48 ' out
 
 # With no premixing, there would be 23 transfers for each well.
 test "$(grep -cE ' P(10|200) +(new|same)' out)" -lt $((1536 * 6))
+
+# Fills it again with one recipe, whose tubes serve three wells each. The 500 blanks go with 1,000
+# samples, which leaves 12 tubes without.
+cat > recipes <<END
+plate 32 x 48 wells of 100 uL
+pipette P200 from 1 uL to 200 uL
+tubes of 80 uL unusable 10 uL
+ingredient water, master-mix, assay
+sample weir
+recipe trout
+  master-mix 10 uL
+  assay 1 uL
+  sample 2 uL
+  water to 20 uL
+test weir with trout repeats 1036
+blank water with trout repeats 500
+END
+
+"$PROGRAM" recipes > out 2> err
+seq 501 512 | sed "s/^/recipes: warning: recipe 'trout' has no blank from mix /" | diff - err
