@@ -1,20 +1,11 @@
 # Notes
 
 ## Open questions
-- **Should it give up a mix to fit a tube that's short?** A mix takes more than its wells receive.
-  Three wells of water 5 µL, buffer 2 µL and probe 1 µL are refused if the probe has 3 µL above its
-  remainder, since a tube of mix with 10 µL unusable takes 5 µL of it. The alternative is a plan
-  with no such mix, which has more steps and no spare.
-- **Should a recipe file ever fill more than one plate?** The spec says "a plate", and each plate
-  needs blanks of its own, so a file that needs more wells than its plate has is refused.
-- **Does a pipette's dial matter?** The spec only names volume limits. Volumes are exact to
-  0.01 µL, which is finer than a large pipette can be set.
-- **How hard should it try to premix an ingredient that's too small to measure?** It looks for one
-  mix, as described below, so a recipe that needs two is usually refused. With pipettes from 0.5 µL
-  and 1.5 mL tubes, 0.4 µL of primer and 0.01 µL of probe in 50 µL is refused, though the two could
-  be mixed first and then added to the water. It does get that plan if two other recipes share them.
-- **Should a name be allowed combining marks?** Only those that form one letter with the letter
-  before are, so most words in Hindi or Thai are refused.
+- **Is "too few blanks" counted over a mix and the mixes inside it?** It's taken to be. A recipe's
+  only blank goes with the first tube of its own mix. If its last sample well gets no tube, that well
+  is filled from a shared mix, and perhaps not from the tube of it that reached the blank. That's two
+  tubes for one blank, so there's a warning, which a second blank ends. Serving the well out of plate
+  order could sometimes avoid it.
 
 ## Rules that must always hold
 1. Every well receives exactly its recipe: each ingredient at its volume, and nothing else.
@@ -48,7 +39,6 @@
   a tube to itself, and so keep a sample from its blank, it's made from the other mix's parts
   instead, provided that it can then serve two wells.
 - `spare` applies to what wells draw from a mix, and not to stocks or to what other mixes draw.
-- A tube that's too short for the plan is reported, even if a plan with fewer mixes would fit it.
 - No dilution is planned. If the usual mixes can't bring a recipe's wells an ingredient that's too
   small to measure, the recipe gets one mix of its own. That has all its ingredients, or else those
   that can't be measured with any of the 8 smallest others. If none of those works, it's refused.

@@ -68,6 +68,16 @@ Warnings go to standard error. The plan is still printed, and the exit code is 0
   and reaches none of its blanks, directly or through another mix. Ask for more blanks, or use
   larger tubes if one can't serve two wells.
 
+## Limits
+
+- A tube that's too short for the plan is refused. No mix or spare is given up to fit it.
+- The search for a way to premix an ingredient that's too small to measure stops at one mix, so a
+  recipe that needs two is usually refused.
+- A file fills one plate, for now. One that needs more wells is refused.
+- Volumes stay exact to 0.01 µL, whatever a pipette's dial can show.
+- A name can only have a combining mark that forms one letter with the letter before it, so most
+  words in Hindi or Thai are refused.
+
 ## What's proved, and what isn't
 
 The proofs begin once the file's words have been read, and end before the plan is printed.
