@@ -1,28 +1,39 @@
 # Notes
 
 ## Open questions
-- **Is "too few blanks" counted over a mix and the mixes inside it?** It's taken to be. A recipe's
-  only blank goes with the first tube of its own mix. If its last sample well gets no tube, that well
-  is filled from a shared mix, and perhaps not from the tube of it that reached the blank. That's two
-  tubes for one blank, so there's a warning, which a second blank ends. Serving the well out of plate
-  order could sometimes avoid it.
+- **What if the blanks of untested recipes overfill plate 1 by themselves?** The file is refused,
+  however many plates it allows, since they may go nowhere else.
+- **What if `all` has only controls above it?** Its line is refused, as it is with no sample above it.
+- **Is "the order that they're declared" that of the `sample` lines?** It's taken to be, as it is for
+  other samples. The `control` lines only order the controls' wells.
 
 ## Rules that must always hold
 1. Every well receives exactly its recipe: each ingredient at its volume, and nothing else.
-2. No tube is drawn below its unusable remainder, and no tube or well overflows.
+2. No tube is drawn below its unusable remainder, even by all the plates together, and no tube or
+   well overflows.
 3. A tip that has touched a sample never enters another sample or a shared ingredient.
 4. Blank controls never receive sample material, and no well receives another well's sample.
 5. Every stroke is within the limits of the pipette that makes it.
-6. Every tube of mix that's pipetted into a sample's well also reaches a blank of the same recipe,
-   directly or through another mix, or a warning says that it doesn't. No such warning is false.
+6. Every tube of mix that's pipetted into a sample's well also reaches a blank of the same recipe on
+   its plate, directly or through another mix, or a warning says that it doesn't. No such warning is
+   false.
 7. That warning is only given if the recipe has too few blanks to go round, or no tube of that mix
-   could serve two wells.
+   could serve two wells. "Too few" is counted over a mix and the mixes inside it.
+8. Every plate can be read alone: it has every control and blank of each recipe that it tests, and
+   uses no other plate's mix. No two tubes of mix share a label.
+9. Every set is on exactly one plate, whole. No well is filled but those of the sets, the controls
+   and blanks that they bring, and on plate 1 the blanks of recipes that are never tested.
 
 ## Other rules
-- Samples fill the plate row by row from A1, in the order of the file, a recipe at a time, with
-  repeats next to each other. Blanks take the last wells.
+- Controls and then sets fill a plate row by row from A1, each in the order of the file, a recipe at
+  a time, with repeats next to each other. Blanks take the last wells, in the same order.
+- Blanks of untested recipes get their room first, so plate 1 may have nothing else.
+- Without `plates`, a file that's too large is refused by its count of wells, with its controls. With
+  it, even `plates up to 1`, the first set that fits no plate is reported, or else untested recipes'
+  blanks that overfill plate 1, or else the count of plates.
 - Mixes are made first, then the wells get their reagents, then the blanks get their stand-ins, and
-  then the samples go in, one sample at a time.
+  then the samples go in, one sample at a time, with the controls last.
+- A plate gets the mixes that it would if the file asked for its wells and no others.
 - Recipes share a mix only for the ingredients that they have at the same volume.
 - A mix is made if it saves transfers, or if an ingredient is too small to measure without it. The
   search is greedy, so it may miss the fewest transfers.
@@ -52,7 +63,8 @@
 - Any of Unicode's line breaks ends a line, such as a lone CR or U+2028.
 - Right below a recipe, a line such as `sample 5uL` that isn't indented is refused, though `5uL`
   could be a name.
-- `all` is the samples that are declared above its line.
+- `all` is the samples that are declared above its line, less any that a `control` line names, above
+  or below. A control that's named on a `test` line is reported at that line.
 - A plate has at most 32 rows and 48 columns, a volume is at most 1000 mL, and a spare at most 100%.
 - One mistake is reported at a time, and it needn't be the earliest in the file. All the tubes that
   are short are named together.
