@@ -20,15 +20,30 @@ pub data Heading { name: Text, recipe: Size?, is_base: Bool }
 // What fills a recipe's place for a sample. A blank names the ingredient that stands in for one.
 pub type Subject = sample(Size) | blank(Size)
 
+pub fn Subject.is_among(self, samples: Set<Size>) -> Bool {
+  self is :sample(sample) and samples.has(sample)
+}
+
 pub type Repeats = Int where 1 <= it <= max_wells
 
+// The word that a request's line begins with.
+pub type Purpose = test | control | blank
+
 // Asks for `repeats` wells of each subject with each recipe.
-pub data Request { subjects: List<Subject>, recipes: List<Size>, repeats: Repeats }
+pub data Request {
+  purpose: Purpose,
+  line: Int,
+  subjects: List<Subject>,
+  recipes: List<Size>,
+  repeats: Repeats,
+}
 
 pub data Experiment {
   equipment: Equipment,
   ingredients: List<Stock> = [],
   samples: List<Stock> = [],
+  // The samples that are positive controls.
+  controls: Set<Size> = Set(),
   recipes: List<Recipe> = [],
   // In the order of the file, which `recipes` needn't be.
   headings: List<Heading> = [],
@@ -37,3 +52,10 @@ pub data Experiment {
 
 // All that a well of this recipe holds.
 pub fn Recipe.total(self) -> Volume { @doses.sum(dose => dose.volume) + @sample_volume }
+
+// The recipes that some requests name, in the order that they first do.
+pub fn recipes_in(requests: [Request]) -> Set<Size> {
+  var named = Set<Size>()
+  for request in requests { named.extend(request.recipes) }
+  named
+}

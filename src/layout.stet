@@ -1,5 +1,5 @@
-// Assigns wells. Samples fill the plate row by row from A1, and blanks take its last wells, to keep
-// them as far from splashes as the plate allows.
+// Assigns wells. Controls and then the other samples fill the plate row by row from A1, and blanks
+// take its last wells, to keep them as far from splashes as the plate allows.
 import ./equipment { Plate }
 import ./experiment { Experiment, Request, Subject }
 import ./syntax { Mistake }
@@ -47,7 +47,7 @@ pub fn assign(experiment: Experiment) -> List<Reaction?> {
   var reactions = List<Reaction>()
   for request in experiment.requests { reactions.append(reactions_of(request)) }
 
-  place(reactions, plate.size())
+  place(reactions, experiment.controls, plate.size())
 }
 
 fn reactions_of(request: Request) -> List<Reaction> {
@@ -82,7 +82,7 @@ fn reactions_of(request: Request) -> List<Reaction> {
   reactions
 }
 
-fn place(reactions: [Reaction], plate_size: Size) -> List<Reaction?> {
+fn place(reactions: [Reaction], controls: Set<Size>, plate_size: Size) -> List<Reaction?> {
   require reactions.size <= plate_size
 
   // Each reaction gets one well of the plate, and no well gets anything else.
@@ -91,16 +91,17 @@ fn place(reactions: [Reaction], plate_size: Size) -> List<Reaction?> {
     result.count(well => well == reaction) == reactions.count(other => other == reaction)
   }
 
-  var wells = List<Reaction?>(), blanks = List<Reaction?>()
+  var first = List<Reaction?>(), wells = List<Reaction?>(), blanks = List<Reaction?>()
   for reaction in reactions {
     match reaction.subject {
+      :sample(sample) if controls.has(sample) => first.push(reaction)
       :sample(_) => wells.push(reaction)
       :blank(_) => blanks.push(reaction)
     }
   }
 
   wells.grow_by(plate_size - reactions.size, none)
-  wells + blanks
+  first + wells + blanks
 }
 
 const letters: Str = "ABCDEFGHIJKLMNOPQRSTUVWXYZ"

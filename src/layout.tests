@@ -10,6 +10,20 @@ test "repeats are side by side, and blanks go last wherever they're written" {
     == [weir, weir, ford, ford, none, none, none, Reaction { recipe: 0, subject: :blank(0) }]
 }
 
+test "controls take the first wells, in the order of their lines and a recipe at a time" {
+  lines = "sample mill\ntest mill with trout, eel\ncontrol ford, weir with eel, trout"
+  wells = assign(experiment_of("{recipes}\n{lines}\ncontrol ford with eel"))
+  expect wells.filter_map(well => well).map(reaction => (reaction.recipe, reaction.subject)) == [
+    (1, :sample(1)),
+    (1, :sample(0)),
+    (0, :sample(1)),
+    (0, :sample(0)),
+    (1, :sample(1)),
+    (0, :sample(2)),
+    (1, :sample(2)),
+  ]
+}
+
 test "a plate can be filled, but not overfilled" {
   full = "{recipes}\ntest all with trout, eel repeats 2"
   expect assign(experiment_of(full)).map(well => well?.recipe) == [0, 0, 0, 0, 1, 1, 1, 1]

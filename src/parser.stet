@@ -2,7 +2,7 @@
 import unicode
 import ./drafts { Draft, Entry }
 import ./equipment
-import ./experiment { Experiment, Heading, Request, Stock, Subject }
+import ./experiment { Experiment, Heading, Purpose, Request, Stock, Subject, recipes_in }
 import ./syntax { Line, Mistake }
 import ./volume { Volume }
 
@@ -25,6 +25,8 @@ type Parser {
   used_drafts: Map<Size, Size> = Map(),
   // The drafts that others are `from`.
   bases: Set<Size> = Set(),
+  // The numbers of the lines that say `test all`.
+  lines_with_all: Set<Int> = Set(),
 }
   claim every draft, recipe in @used_drafts {
     draft < @drafts.size
@@ -43,6 +45,7 @@ pub fn parse(text: Str) -> Experiment {
       :recipe => parser.read_recipe(statement.line, statement.body)
       :test => parser.read_test(statement.line)
       :blank => parser.read_blank(statement.line)
+      :control => parser.read_control(statement.line)
     }
   }
 
@@ -53,8 +56,42 @@ pub fn parse(text: Str) -> Experiment {
     }
   }
 
+  keep_controls_out_of_tests(edit parser.experiment, parser.lines_with_all)
+  check_controlled_recipes(parser.experiment)
   parser.experiment.headings = parser.headings()
   parser.experiment
+}
+
+// This waits for the end of the file, since a `control` line may be below a `test` line.
+fn keep_controls_out_of_tests(edit experiment: Experiment, lines_with_all: Set<Int>) {
+  controls = experiment.controls
+  for edit request in experiment.requests {
+    if request.purpose != :test { continue }
+    line = request.line
+    if lines_with_all.has(line) {
+      request.subjects.retain(subject => not subject.is_among(controls))
+      if request.subjects.is_empty() {
+        fail Mistake { line, message: "no sample is declared above, apart from controls" }
+      }
+    } else if request.subjects.first_where(subject => subject.is_among(controls))
+        is some(:sample(control)) {
+      name = experiment.samples[control].name
+      fail Mistake { line, message: "'{name}' is a control, so it can't be on a 'test' line" }
+    }
+  }
+}
+
+fn check_controlled_recipes(experiment: Experiment) {
+  tested = recipes_in(experiment.requests.filter(request => request.purpose == :test))
+  for request in experiment.requests {
+    if request.purpose != :control { continue }
+    untested = request.recipes.first_where(recipe => not tested.has(recipe)) else continue
+    name = experiment.recipes[untested].name
+    fail Mistake {
+      line: request.line,
+      message: "recipe '{name}' has a control, but no 'test' line uses it",
+    }
+  }
 }
 
 fn Parser.headings(self) -> List<Heading> {
@@ -158,17 +195,28 @@ fn Parser.read_entry(self, take line: Line) -> Entry {
 fn Parser.read_test(edit self, take line: Line) {
   samples: List<Size> = if line.accept("all") {
     if @experiment.samples.is_empty() { fail line.mistake("no sample is declared above") }
+    @lines_with_all.add(line.number)
     List.filled_by(@experiment.samples.size, sample => sample)
   } else {
     @read_list(edit line, :sample)
   }
 
-  @read_request(line, samples.map(sample => Subject.sample(sample)))
+  @read_request(line, :test, samples.map(sample => Subject.sample(sample)))
+}
+
+fn Parser.read_control(edit self, take line: Line) {
+  if line.accept("all") {
+    fail line.mistake("a 'control' line names its samples, and can't use 'all'")
+  }
+
+  samples = @read_list(edit line, :sample)
+  @experiment.controls.extend(samples)
+  @read_request(line, :control, samples.map(sample => Subject.sample(sample)))
 }
 
 fn Parser.read_blank(edit self, take line: Line) {
   stand_ins = @read_list(edit line, :ingredient)
-  @read_request(line, stand_ins.map(ingredient => Subject.blank(ingredient)))
+  @read_request(line, :blank, stand_ins.map(ingredient => Subject.blank(ingredient)))
 }
 
 // A name that's listed twice is refused, since it was probably meant to be another one.
@@ -181,8 +229,8 @@ fn Parser.read_list(self, edit line: Line, kind: Kind) -> List<Size> {
   found.keys()
 }
 
-// Reads what follows the subjects of a test or a blank.
-fn Parser.read_request(edit self, take line: Line, take subjects: List<Subject>) {
+// Reads what follows the subjects of a test, a control or a blank.
+fn Parser.read_request(edit self, take line: Line, purpose: Purpose, take subjects: List<Subject>) {
   line.skip("with")
   named = @read_list(edit line, :recipe)
   repeats = if line.accept("repeats") {
@@ -193,7 +241,7 @@ fn Parser.read_request(edit self, take line: Line, take subjects: List<Subject>)
 
   line.end()
   recipes = named.map(draft => @use_recipe(draft))
-  @experiment.requests.push(Request { subjects, recipes, repeats })
+  @experiment.requests.push(Request { purpose, line: line.number, subjects, recipes, repeats })
 }
 
 fn Parser.use_recipe(edit self, draft: Size) -> Size {

@@ -34,8 +34,14 @@ test "a whole file is read" {
   expect found.recipes == [Recipe { name: "trout", line: 7, doses, sample_volume: 4 }]
   expect found.recipes[0].total() == 20
   expect found.requests == [
-    Request { subjects: [:sample(1), :sample(0)], recipes: [0], repeats: 3 },
-    Request { subjects: [:blank(0)], recipes: [0], repeats: 1 },
+    Request {
+      purpose: :test,
+      line: 11,
+      subjects: [:sample(1), :sample(0)],
+      recipes: [0],
+      repeats: 3,
+    },
+    Request { purpose: :blank, line: 12, subjects: [:blank(0)], recipes: [0], repeats: 1 },
   ]
 }
 
@@ -145,4 +151,36 @@ test "a recipe's line that isn't indented doesn't declare a sample" {
 test "a sample that has nothing to top up isn't called missing" {
   expect mistake_in("  water 20 uL\n  sample to 20 uL\ntest all with trout")
     == "7: recipe 'trout' leaves no room for its sample in 20 µL"
+}
+
+test "'all' leaves out a control, whether its line is above or below" {
+  lines: List<Text> = ["test all with trout", "control WEIR with trout repeats 2"]
+  found = parse_lines("  sample 2 uL\n{each(lines, lines.reversed()).join("\n")}")
+  expect found.controls == Set.of([0])
+  asked = found.requests.map(request => (request.purpose, request.subjects, request.repeats))
+  expect asked.sorted_by(request => request.2)
+    == [(:test, [:sample(1)], 1), (:control, [:sample(0)], 2)]
+}
+
+test "a control on a test line is refused at that line" {
+  expect mistake_in("  sample 2 uL\ntest weir, ford with trout\ncontrol ford with trout")
+    == "9: 'ford' is a control, so it can't be on a 'test' line"
+  expect mistake_in("  sample 2 uL\ncontrol ford with trout\ntest weir, ford with trout")
+    == "10: 'ford' is a control, so it can't be on a 'test' line"
+}
+
+test "a control is a named sample, with a recipe that's tested on another" {
+  recipes = "  sample 2 uL\nrecipe eel from trout\ntest all with trout\nblank water with eel"
+  expect mistake_in("{recipes}\ncontrol weir with trout, eel")
+    == "12: recipe 'eel' has a control, but no 'test' line uses it"
+  expect mistake_in("{recipes}\ncontrol all with trout")
+    == "12: a 'control' line names its samples, and can't use 'all'"
+  expect mistake_in("{recipes}\ncontrol water with trout")
+    == "12: 'water' is an ingredient, but a sample is needed here"
+  expect mistake_in("{recipes}\ncontrol weir, ford with trout")
+    == "10: no sample is declared above, apart from controls"
+}
+
+test "'control' can still be a name" {
+  expect mistake_in("  sample 2 uL\nsample control\ntest control with trout") == "no mistake"
 }

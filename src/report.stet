@@ -37,12 +37,15 @@ fn supply_list(supplies: [Supply]) -> Text {
 }
 
 // The steps of a stage are printed together, below its instruction.
-type Stage = mix(Size) | reagents | samples
+type Stage = mix(Size) | reagents | samples | controls
 
-fn stage_of(transfer: Transfer) -> Stage {
+fn stage_of(experiment: Experiment, transfer: Transfer) -> Stage {
   match transfer.to {
     :mix(tube) => :mix(tube)
-    :well(_) => if transfer.from is :sample(_) { :samples } else { :reagents }
+    :well(_) => match transfer.from {
+      :reagent(_) => :reagents
+      :sample(sample) => if experiment.controls.has(sample) { :controls } else { :samples }
+    }
   }
 }
 
@@ -55,6 +58,7 @@ fn instruction(stage: Stage, steps: [Step]) -> Text {
     }
     :reagents => "Put the reagents in the wells."
     :samples => "Cover any blanks and put the reagents away. Then add the samples."
+    :controls => "Cover the samples' wells. Then add the controls."
   }
 }
 
@@ -77,8 +81,8 @@ fn transfer_list(experiment: Experiment, steps: [Step]) -> Text {
   lines = formatted.lines()
   var list = "{lines[0]}\n"
   for at, step in steps {
-    stage = stage_of(step.transfer)
-    if at == 0 or stage != stage_of(steps[at - 1].transfer) {
+    stage = stage_of(experiment, step.transfer)
+    if at == 0 or stage != stage_of(experiment, steps[at - 1].transfer) {
       list.add("\n{instruction(stage, steps)}\n")
     }
 

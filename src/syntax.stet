@@ -5,7 +5,17 @@ import ./volume { Amount, Volume }
 // Something that's wrong with a recipe file. It has no line if it's about the whole file.
 pub data Mistake { line: Int?, message: Text }
 
-pub type Keyword = plate | pipette | tubes | spare | ingredient | sample | recipe | test | blank
+pub type Keyword =
+  | plate
+  | pipette
+  | tubes
+  | spare
+  | ingredient
+  | sample
+  | recipe
+  | test
+  | blank
+  | control
 
 // A line that begins with a keyword, and the indented lines below it.
 pub data Statement { keyword: Keyword, line: Line, body: List<Line> = [] }

@@ -24,7 +24,7 @@ pub spec fn keeps_samples_apart(transfer: Transfer, wells: [Reaction?]) -> Bool 
     and reaction.subject == :sample(sample)
 }
 
-// Returns the fills, then the blanks' stand-ins, and then the samples.
+// Returns the fills, then the blanks' stand-ins, and then the samples, with the controls last.
 pub fn list(experiment: Experiment, wells: [Reaction?], fills: [Fill]) -> List<Transfer> {
   claim every transfer in result { keeps_samples_apart(transfer, wells) }
 
@@ -47,6 +47,11 @@ pub fn list(experiment: Experiment, wells: [Reaction?], fills: [Fill]) -> List<T
   }
 
   // Each sample's tube is then opened only once.
-  samples.sort_by(transfer => if transfer.from is :sample(sample) { sample } else { never })
+  samples.sort_by(transfer => if transfer.from is :sample(sample) {
+    (experiment.controls.has(sample), sample)
+  } else {
+    never
+  })
+
   reagents + samples
 }

@@ -16,3 +16,12 @@ test "reagents come first, then the blanks' stand-ins, and then one sample at a 
     Transfer { from: :sample(1), to: :well(3), volume: 3 },
   ]
 }
+
+test "controls go in after the other samples, in the order that they're declared" {
+  experiment = experiment_of(
+    "sample mill\nrecipe trout\n  sample 2 uL\ncontrol ford, weir with trout\ntest all with trout"
+  )
+
+  expect list(experiment, layout.assign(experiment), []).map(move => (move.from, move.to))
+    == [(:sample(2), :well(2)), (:sample(0), :well(1)), (:sample(1), :well(0))]
+}

@@ -1,5 +1,5 @@
 #!/bin/sh
-# Runs the built program, $PROGRAM, on the example, and checks each exit code.
+# Runs the built program, $PROGRAM, on the examples, and checks each exit code.
 set -eu
 examples=$(dirname "$0")/../examples
 
@@ -14,9 +14,15 @@ expect_exit() {
   fi
 }
 
-expect_exit 0 "$PROGRAM" "$examples/survey.recipe" > out
-diff "$examples/survey.plan" out
-test ! -s err
+expect_plan() {
+  expect_exit 0 "$PROGRAM" "$examples/$1.recipe" > out
+  diff "$examples/$1.plan" out
+}
+
+for example in survey control; do
+  expect_plan $example
+  test ! -s err
+done
 
 sed 's/have 50 uL/have 12 uL/' "$examples/survey.recipe" > short
 expect_exit 1 "$PROGRAM" - < short > out
