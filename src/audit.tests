@@ -20,7 +20,7 @@ fn accepts(moves: [Transfer]) -> Bool {
       + "test weir with trout\nblank water with trout"
   )
 
-  passes(experiment, layout.assign(experiment), moves)
+  passes(experiment, layout.assign(experiment, experiment.requests), moves)
 }
 
 fn with_mix_of(of_water: Volume, of_buffer: Volume) -> List<Transfer> {

@@ -1,7 +1,7 @@
 // Works backward from the wells to the tubes of mix that supply them, and from those to the mixes
 // and ingredients that go into them.
 import ./equipment { Equipment }
-import ./experiment { Experiment }
+import ./experiment { Experiment, Recipe, Request, recipes_in }
 import ./factoring { Factoring, Part }
 import ./layout { Reaction }
 import ./packing { Draw, Mix }
@@ -19,11 +19,26 @@ type Planner {
 }
 
 // Returns every transfer of a reagent, apart from the blanks' stand-ins, in the order of doing
-// them.
-pub fn fills(experiment: Experiment, wells: [Reaction?]) -> List<Fill> {
-  equipment = experiment.equipment
-  var factored = factoring.factor(experiment.recipes, well_counts(experiment, wells))
-  for recipe in 0..experiment.recipes.size {
+// them. `wells` is the plate for these requests.
+pub fn fills(
+  experiment: Experiment,
+  requests: [Request],
+  take wells: List<Reaction?>,
+) -> List<Fill> {
+  // Even a recipe with no wells would sway the factoring, so the plate's own are numbered afresh.
+  named = recipes_in(requests).keys()
+  var positions = Map<Size, Size>()
+  for at, recipe in named { positions[recipe] = at }
+  for edit well in wells {
+    if edit well is some(reaction) { reaction.recipe = positions[reaction.recipe] }
+  }
+
+  plan_fills(named.map(recipe => experiment.recipes[recipe]), wells, experiment.equipment)
+}
+
+fn plan_fills(recipes: [Recipe], wells: [Reaction?], equipment: Equipment) -> List<Fill> {
+  var factored = factoring.factor(recipes, well_counts(recipes.size, wells))
+  for recipe in 0..recipes.size {
     // A part that's too small for a pipette can only reach its wells in a mix.
     if not sizing.can_make(factored.mixtures[recipe].parts, 1, equipment) {
       factored.premix_whole(recipe)
@@ -31,7 +46,7 @@ pub fn fills(experiment: Experiment, wells: [Reaction?]) -> List<Fill> {
   }
 
   var limits = tube_limits(edit factored, equipment)
-  for at, recipe in experiment.recipes {
+  for at, recipe in recipes {
     if sizing.can_make(factored.mixtures[at].parts, 1, equipment) { continue }
 
     // Its mixes didn't work out, but its ingredients may do without them, or with another.
@@ -62,8 +77,8 @@ pub fn fills(experiment: Experiment, wells: [Reaction?]) -> List<Fill> {
   in_bench_order(planner.fills, planner.tube_count)
 }
 
-fn well_counts(experiment: Experiment, wells: [Reaction?]) -> List<Int> {
-  var counts = List.filled(experiment.recipes.size, 0)
+fn well_counts(recipe_count: Size, wells: [Reaction?]) -> List<Int> {
+  var counts = List.filled(recipe_count, 0)
   for well in wells {
     if well is some(reaction) { counts[reaction.recipe] += 1 }
   }

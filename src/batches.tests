@@ -3,7 +3,8 @@ import ./examples { experiment_of, usual_equipment }
 // Returns a line for each target, such as "mix0: 20 water, 5 probe".
 fn planned(lines: Str, equipment: Str = usual_equipment) -> List<Text> {
   experiment = experiment_of(lines, equipment)
-  fills(experiment, layout.assign(experiment)).group_by(fill => fill.to).map((target, group) => {
+  wells = layout.assign(experiment, experiment.requests)
+  fills(experiment, experiment.requests, wells).group_by(fill => fill.to).map((target, group) => {
     sources = group.map(fill => match fill.from {
       :ingredient(ingredient) =>
         "{volume.digits(fill.volume)} {experiment.ingredients[ingredient].name}"
@@ -99,4 +100,13 @@ test "the smallest ingredients are the ones that are tried as partners, wherever
     "ingredient {bulk.join(", ")}, dye\nrecipe one\n{bulk.map(name => "  {name} 20 uL\n").join("")}"
       + "  dye 1 uL\n  probe 0.01 uL\n  sample 2 uL\ntest weir with one"
   expect planned(lines, with_tubes_of(100))[0] == "mix0: 50 dye, 0.5 probe"
+}
+
+test "a plate's mixes don't depend on the requests that aren't on it" {
+  recipes = "{trout}\n{eel}\nrecipe pike from trout\n  enzyme 2 uL"
+  own = each("test weir with trout repeats 3", "test weir with trout, eel repeats 3")
+  alone = experiment_of("{recipes}\n{own}")
+  whole = experiment_of("{recipes}\ntest ford with {each("eel", "pike", "pike, eel")}\n{own}")
+  expect fills(whole, whole.requests[1..], layout.assign(whole, whole.requests[1..]))
+    == fills(alone, alone.requests, layout.assign(alone, alone.requests))
 }

@@ -14,29 +14,29 @@ spec fn asked_for(request: Request, reaction: Reaction) -> Int {
 }
 
 // Every subject has as many wells with each recipe as were asked for, which may be none.
-pub spec fn meets_requests(experiment: Experiment, wells: [Reaction?]) -> Bool {
+pub spec fn meets_requests(
+  experiment: Experiment,
+  requests: [Request],
+  wells: [Reaction?],
+) -> Bool {
   wells.size == experiment.equipment.plate.rows * experiment.equipment.plate.columns
     and every reaction: Reaction {
-      wells.count(well => well == reaction)
-        == experiment.requests.sum(request => asked_for(request, reaction))
+      wells.count(well => well == reaction) == requests.sum(request => asked_for(request, reaction))
     }
 }
 
-// Returns every well of the plate, row by row. One that stays empty is none.
-pub fn assign(experiment: Experiment) -> List<Reaction?> {
-  claim if succeeds { meets_requests(experiment, result) }
+// Returns every well of a plate for these requests, row by row. One that stays empty is none.
+pub fn assign(experiment: Experiment, requests: [Request]) -> List<Reaction?> {
+  claim if succeeds { meets_requests(experiment, requests, result) }
 
   // It's only refused if the plate is too small.
   claim fails
-    == (experiment.requests.sum(
-      request => request.subjects.size * request.recipes.size * request.repeats
-    ) > experiment.equipment.plate.rows * experiment.equipment.plate.columns)
+    == (requests.sum(request => request.subjects.size * request.recipes.size * request.repeats)
+      > experiment.equipment.plate.rows * experiment.equipment.plate.columns)
 
   // They're counted first, since a short file can ask for more than memory holds.
   plate = experiment.equipment.plate
-  needed = experiment.requests.sum(
-    request => request.subjects.size * request.recipes.size * request.repeats
-  )
+  needed = requests.sum(request => request.subjects.size * request.recipes.size * request.repeats)
   if needed > plate.size() {
     fail Mistake {
       line: none,
@@ -45,7 +45,7 @@ pub fn assign(experiment: Experiment) -> List<Reaction?> {
   }
 
   var reactions = List<Reaction>()
-  for request in experiment.requests { reactions.append(reactions_of(request)) }
+  for request in requests { reactions.append(reactions_of(request)) }
 
   place(reactions, experiment.controls, plate.size())
 }

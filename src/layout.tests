@@ -2,8 +2,13 @@ import ./examples { experiment_of }
 
 const recipes: Str = "recipe trout\n  sample 2 uL\nrecipe eel\n  sample 3 uL"
 
+fn wells_for(lines: Str) -> List<Reaction?> {
+  experiment = experiment_of(lines)
+  assign(experiment, experiment.requests)
+}
+
 test "repeats are side by side, and blanks go last wherever they're written" {
-  wells = assign(experiment_of("{recipes}\nblank water with trout\ntest all with trout repeats 2"))
+  wells = wells_for("{recipes}\nblank water with trout\ntest all with trout repeats 2")
   weir = Reaction { recipe: 0, subject: :sample(0) }
   ford = Reaction { recipe: 0, subject: :sample(1) }
   expect wells
@@ -12,7 +17,7 @@ test "repeats are side by side, and blanks go last wherever they're written" {
 
 test "controls take the first wells, in the order of their lines and a recipe at a time" {
   lines = "sample mill\ntest mill with trout, eel\ncontrol ford, weir with eel, trout"
-  wells = assign(experiment_of("{recipes}\n{lines}\ncontrol ford with eel"))
+  wells = wells_for("{recipes}\n{lines}\ncontrol ford with eel")
   expect wells.filter_map(well => well).map(reaction => (reaction.recipe, reaction.subject)) == [
     (1, :sample(1)),
     (1, :sample(0)),
@@ -26,8 +31,8 @@ test "controls take the first wells, in the order of their lines and a recipe at
 
 test "a plate can be filled, but not overfilled" {
   full = "{recipes}\ntest all with trout, eel repeats 2"
-  expect assign(experiment_of(full)).map(well => well?.recipe) == [0, 0, 0, 0, 1, 1, 1, 1]
-  expect assign(experiment_of("{full}\nblank water with eel")) fails Mistake {
+  expect wells_for(full).map(well => well?.recipe) == [0, 0, 0, 0, 1, 1, 1, 1]
+  expect wells_for("{full}\nblank water with eel") fails Mistake {
     line: none,
     message: "9 wells are needed, but the plate has 8",
   }

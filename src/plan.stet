@@ -26,7 +26,9 @@ spec fn Plan.moves(self) -> [Transfer] { @steps.map(step => step.transfer) }
 
 pub fn compile(experiment: Experiment) -> Plan {
   // Each request gets its wells, and no other well is used.
-  claim if succeeds { layout.meets_requests(experiment, result.wells) }
+  claim if succeeds {
+    layout.meets_requests(experiment, experiment.requests, result.wells)
+  }
 
   // Each well ends with exactly its recipe, and no share of a mix is rounded on the way. This and
   // the next two claims hold because of the audit, which stops a plan that would break them.
@@ -95,8 +97,8 @@ pub fn compile(experiment: Experiment) -> Plan {
     }
   }
 
-  wells = layout.assign(experiment)
-  moves = transfers.list(experiment, wells, batches.fills(experiment, wells))
+  wells = layout.assign(experiment, experiment.requests)
+  moves = transfers.list(experiment, wells, batches.fills(experiment, experiment.requests, wells))
   if not audit.passes(experiment, wells, moves) { panic("the plan failed its own audit") }
 
   steps = tips.assign(moves, experiment.equipment.pipettes) catch e {

@@ -2,7 +2,7 @@ import ./examples { experiment_of, usual_equipment }
 
 fn map_of(lines: Str, equipment: Str = usual_equipment) -> List<Text> {
   experiment = experiment_of(lines, equipment)
-  draw(experiment, layout.assign(experiment)).lines().map(line => copy line)
+  draw(experiment, layout.assign(experiment, experiment.requests)).lines().map(line => copy line)
 }
 
 test "each well shows its sample and its recipe" {

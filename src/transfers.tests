@@ -7,7 +7,7 @@ test "reagents come first, then the blanks' stand-ins, and then one sample at a 
   )
 
   fill = Fill { from: :ingredient(0), to: :well(0), volume: 9 }
-  expect list(experiment, layout.assign(experiment), [fill]) == [
+  expect list(experiment, layout.assign(experiment, experiment.requests), [fill]) == [
     Transfer { from: :reagent(:ingredient(0)), to: :well(0), volume: 9 },
     Transfer { from: :reagent(:ingredient(1)), to: :well(7), volume: 3 },
     Transfer { from: :sample(0), to: :well(0), volume: 2 },
@@ -22,6 +22,7 @@ test "controls go in after the other samples, in the order that they're declared
     "sample mill\nrecipe trout\n  sample 2 uL\ncontrol ford, weir with trout\ntest all with trout"
   )
 
-  expect list(experiment, layout.assign(experiment), []).map(move => (move.from, move.to))
+  expect list(experiment, layout.assign(experiment, experiment.requests), [])
+      .map(move => (move.from, move.to))
     == [(:sample(2), :well(2)), (:sample(0), :well(1)), (:sample(1), :well(0))]
 }
