@@ -9,8 +9,11 @@ const max_rows = 32
 const max_columns = 48
 pub const max_wells = max_rows * max_columns
 
+const max_plates = 50
+
 pub type Rows = Int where 1 <= it <= max_rows
 pub type Columns = Int where 1 <= it <= max_columns
+pub type PlateCount = Int where 1 <= it <= max_plates
 pub type Percent = Int where 0 <= it <= 100
 
 pub data Plate { rows: Rows, columns: Columns, well_capacity: Amount }
@@ -19,7 +22,13 @@ pub data Plate { rows: Rows, columns: Columns, well_capacity: Amount }
 pub data Tubes { capacity: Amount, unusable: Volume } where 0 <= unusable < capacity
 
 // `spare` is how much more of a mix is made than its wells receive, to allow for losses.
-pub data Equipment { plate: Plate, pipettes: List<Pipette>, tubes: Tubes, spare: Percent = 0 }
+pub data Equipment {
+  plate: Plate,
+  pipettes: List<Pipette>,
+  tubes: Tubes,
+  spare: Percent = 0,
+  plates_allowed: PlateCount? = none,
+}
 
 pub fn Plate.size(self) -> Int { @rows * @columns }
 
@@ -32,7 +41,8 @@ pub fn read(statements: [Statement]) -> Equipment {
     read_tubes(only_line(statements, :tubes) else fail missing("tubes of 1.5 mL unusable 10 uL"))
 
   spare = if only_line(statements, :spare) is some(line) { read_spare(line) } else { 0 }
-  Equipment { plate, pipettes, tubes, spare }
+  plates_allowed = only_line(statements, :plates).map(line => read_plates(line))
+  Equipment { plate, pipettes, tubes, spare, plates_allowed }
 }
 
 fn missing(example: Str) -> Mistake {
@@ -58,6 +68,14 @@ fn read_plate(take line: Line) -> Plate {
   well_capacity = line.amount()
   line.end()
   Plate { rows, columns, well_capacity }
+}
+
+fn read_plates(take line: Line) -> PlateCount {
+  line.skip("up")
+  line.skip("to")
+  allowed = line.count("a number of plates", 1, max_plates)
+  line.end()
+  allowed
 }
 
 fn read_pipettes(statements: [Statement]) -> List<Pipette> {

@@ -24,7 +24,7 @@ test "equipment is read in any order" {
   }
 }
 
-test "only the spare may be left out" {
+test "only the spare and the number of plates may be left out" {
   expect mistake_with(each(0..3), "").starts_with("0: the file needs a line such as")
   expect read_text(lines[..3].join("\n")).spare == 0
 }
@@ -44,4 +44,17 @@ test "impossible or repeated equipment is refused" {
 test "pipettes' names ignore case, as other names do" {
   expect mistake_with(3, "pipette p20 from 1 uL to 5 uL")
     == "4: there's already a pipette called 'p20'"
+}
+
+test "one line can allow from 1 to 50 plates" {
+  allowed = each(1, 50)
+  expect read_text("plates up to {allowed}\n{lines.join("\n")}").plates_allowed == allowed
+
+  wrong = each("0", "51", "2.5")
+  expect mistake_with(3, "plates up to {wrong}")
+    == "4: expected a number of plates from 1 to 50, but found '{wrong}'"
+  expect mistake_with(3, "plates 2") == "4: expected 'up', but found '2'"
+  expect mistake_with(3, "plates up to 2 3") == "4: expected the end of the line, but found '3'"
+  expect mistake_with(3, "plates up to 2\nplates up to 2")
+    == "5: 'plates' was already given on line 4"
 }

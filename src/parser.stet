@@ -39,7 +39,7 @@ pub fn parse(text: Str) -> Experiment {
   var parser = Parser { experiment: Experiment { equipment: equipment.read(statements) } }
   for statement in statements {
     match statement.keyword {
-      :plate | :pipette | :tubes | :spare => {}
+      :plate | :plates | :pipette | :tubes | :spare => {}
       :ingredient => parser.read_ingredients(statement.line)
       :sample => parser.read_samples(statement.line)
       :recipe => parser.read_recipe(statement.line, statement.body)

@@ -16,6 +16,7 @@ pub type Keyword =
   | test
   | blank
   | control
+  | plates
 
 // A line that begins with a keyword, and the indented lines below it.
 pub data Statement { keyword: Keyword, line: Line, body: List<Line> = [] }
