@@ -1,6 +1,6 @@
 // aliquot FILE
 //
-// Compiles a recipe file, and prints the plan for filling its plate.
+// Compiles a recipe file, and prints the plan for filling its plates.
 import cli
 import io
 import ./parser

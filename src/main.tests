@@ -51,6 +51,75 @@ test "warnings go to standard error, and don't stop the plan" with scenarios {
   })
 }
 
+// These lines begin at line 13.
+fn qpcr_survey(plate: Str, lines: Str) -> Text {
+  """
+    plate {plate} wells of 200 uL
+    pipette P10 from 0.5 uL to 10 uL
+    pipette P200 from 10 uL to 200 uL
+    tubes of 1.5 mL unusable 10 uL
+    ingredient water, master-mix, trout-assay, eel-assay
+    sample trout-dna, weir
+    recipe qpcr
+      master-mix 10 uL
+      sample 2 uL
+      water to 20 uL
+    recipe trout from qpcr
+      trout-assay 1 uL
+    {lines}
+    control trout-dna with trout
+    """
+}
+
+fn expect_refused(source: Str, message: Str) {
+  write_file("survey", source)
+  expect run_command("survey") == CommandResult { exit_code: 1, stderr: "{message}\n" }
+}
+
+test "a survey that can't be spread over its plates is refused" with scenarios {
+  two_blanks = "blank water with trout repeats 2"
+  with_tool(() => {
+    expect_refused(
+      qpcr_survey(
+        "2 x 4",
+        "plates up to 2\nsample ford, mill\ntest all with trout repeats 3\n{two_blanks}",
+      ),
+      "survey: 3 plates are needed, but the file allows 2",
+    )
+    expect_refused(
+      qpcr_survey("2 x 4", "plates up to 50\ntest weir with trout repeats 6\n{two_blanks}"),
+      "survey:14: recipe 'trout' needs 9 wells on one plate, but the plate has 8",
+    )
+    expect_refused(
+      qpcr_survey(
+        "2 x 4",
+        "plates up to 2\ntest weir, trout-dna with trout\nblank water with trout",
+      ),
+      "survey:14: 'trout-dna' is a control, so it can't be on a 'test' line",
+    )
+  })
+}
+
+test "nothing is printed if a tube has enough for each plate, but not for all" with scenarios {
+  lines = """
+    plates up to 2
+    sample eel-dna, ford
+    sample mill have 16.99 uL unusable 5 uL
+    recipe eel from qpcr
+      eel-assay 1 uL
+    test all with trout, eel repeats 3
+    control eel-dna with eel
+    blank water with trout, eel
+    """
+  with_tool(
+    () => expect_refused(
+      qpcr_survey("3 x 5", lines),
+      "survey: there isn't enough in these tubes:\n"
+        + "  mill has 16.99 µL, but needs 17 µL (12 µL drawn, 5 µL unusable)",
+    )
+  )
+}
+
 // The wells from A1 to G9 of a plate of 96.
 fn first_81_wells() -> List<Text> {
   List.filled_by(81, at => "{Char('A' + u8(at / 12))}{at % 12 + 1}")

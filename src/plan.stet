@@ -1,11 +1,12 @@
-// Compiles an experiment into the steps that fill its plate.
+// Compiles an experiment into the steps that fill its plates.
 import ./audit
 import ./batches
-import ./experiment { Experiment }
+import ./experiment { Experiment, Request }
 import ./layout { Reaction }
 import ./liquids
 import ./pipettes
 import ./sizing
+import ./spreading
 import ./supplies { Supply }
 import ./syntax { Mistake }
 import ./tips { Step }
@@ -13,92 +14,121 @@ import ./transfers { Source, Transfer }
 import ./volume
 import ./vouching { TubeUse }
 
-pub data Plan {
+// All that's done for one plate. It has a tip count for each pipette.
+pub data PlatePlan {
   wells: List<Reaction?>,
-  supplies: List<Supply>,
   steps: List<Step>,
-  // One for each pipette.
   tip_counts: List<Int>,
   unvouched: Set<TubeUse>,
 }
 
-spec fn Plan.moves(self) -> [Transfer] { @steps.map(step => step.transfer) }
+// The supplies and the tip counts are for all the plates together.
+pub data Plan { plates: List<PlatePlan>, supplies: List<Supply>, tip_counts: List<Int> }
 
-pub fn compile(experiment: Experiment) -> Plan {
-  // Each request gets its wells, and no other well is used.
-  claim if succeeds {
-    layout.meets_requests(experiment, experiment.requests, result.wells)
-  }
+spec fn PlatePlan.moves(self) -> [Transfer] { @steps.map(step => step.transfer) }
 
-  // Each well ends with exactly its recipe, and no share of a mix is rounded on the way. This and
-  // the next two claims hold because of the audit, which stops a plan that would break them.
-  claim if succeeds {
-    liquids.fills_wells(experiment, result.wells, result.moves())
-      and liquids.shares_are_exact(result.moves())
-  }
+spec fn moves_of(plates: [PlatePlan]) -> [Transfer] {
+  last = plates.last() else return []
+  moves_of(plates[..plates.size - 1]) + last.moves()
+}
 
-  // No mix is drawn below its unusable remainder, and no well or tube of mix overflows.
-  claim if succeeds {
-    liquids.overdraws_no_mix(experiment.equipment, result.moves())
-      and liquids.spills_nothing(experiment.equipment, result.wells.size, result.moves())
-  }
-
-  // A well tests its own sample and no other, and a blank has no trace of any.
-  claim if succeeds {
-    every well, assigned in result.wells {
+// These hold because of the audit, which stops a plan that would break them. A plate starts with no
+// mixes, so they also rule out a draw from another plate's.
+spec fn PlatePlan.is_audited(self, experiment: Experiment) -> Bool {
+  // Each well ends with exactly its recipe, and no share of a mix is rounded on the way.
+  liquids.fills_wells(experiment, @wells, @moves())
+    and liquids.shares_are_exact(@moves())
+    // No mix is drawn below its unusable remainder, and no well or tube of mix overflows.
+    and liquids.overdraws_no_mix(experiment.equipment, @moves())
+    and liquids.spills_nothing(experiment.equipment, @wells.size, @moves())
+    // A well tests its own sample and no other, and a blank has no trace of any.
+    and every well, assigned in @wells {
       every sample: Size {
         if assigned is some(reaction) {
-          liquids.has_sample(result.moves(), well, sample) == (reaction.subject == :sample(sample))
+          liquids.has_sample(@moves(), well, sample) == (reaction.subject == :sample(sample))
         }
       }
     }
+}
+
+spec fn PlatePlan.has_sound_steps(self, experiment: Experiment) -> Bool {
+  every step in @steps {
+    // A sample only goes in its own wells, so never in a blank.
+    transfers.keeps_samples_apart(step.transfer, @wells)
+      // Its strokes add up to its volume, and are within their pipette's limits.
+      and pipettes.delivers(step.strokes, experiment.equipment.pipettes, step.transfer.volume)
   }
+}
 
-  // No ingredient or sample is drawn below its unusable remainder.
-  claim if succeeds { supplies.overdraws_nothing(experiment, result.moves()) }
-
-  // Nor is one that starts with the amount that the plan says it needs, and no less would do.
-  claim if succeeds {
-    supplies.covers_every_draw(result.supplies, experiment, result.moves())
-      and supplies.lists_nothing_else(result.supplies, experiment, result.moves())
-  }
-
-  // A sample only goes in its own wells, so never in a blank.
-  claim if succeeds {
-    every step in result.steps { transfers.keeps_samples_apart(step.transfer, result.wells) }
-  }
-
+spec fn PlatePlan.has_sound_tips(self, experiment: Experiment) -> Bool {
   // A tip that has touched a sample, or anything else but its own reagent, enters nothing else.
-  claim if succeeds { tips.discards_sample_tips(result.steps) }
-  claim if succeeds {
-    tips.discards_soiled_tips(result.steps) and tips.keeps_tips_to_one_source(result.steps)
-  }
+  tips.discards_sample_tips(@steps)
+    and tips.discards_soiled_tips(@steps)
+    and tips.keeps_tips_to_one_source(@steps)
+    // Each pipette's tip count is the number of tips that its steps use.
+    and @tip_counts.size == experiment.equipment.pipettes.size
+    and tips.counts_every_tip(@tip_counts, @steps)
+}
 
-  // Each pipette's tip count is the number of tips that its steps use.
-  claim if succeeds {
-    result.tip_counts.size == experiment.equipment.pipettes.size
-      and tips.counts_every_tip(result.tip_counts, result.steps)
+// A tube of mix is listed if it's pipetted into a sample's well and reaches no blank of that recipe
+// on this plate, and only then.
+spec fn PlatePlan.lists_unvouched_tubes(self) -> Bool {
+  every used: TubeUse {
+    @unvouched.has(used)
+      == (vouching.fills_a_sample(@wells, @moves(), used)
+        and not vouching.reaches_a_blank(@wells, @moves(), used))
   }
+}
 
-  // Each step's strokes add up to its volume, and are within their pipette's limits.
+pub fn compile(experiment: Experiment) -> Plan {
   claim if succeeds {
-    every step in result.steps {
-      pipettes.delivers(step.strokes, experiment.equipment.pipettes, step.transfer.volume)
+    every plate in result.plates {
+      plate.is_audited(experiment)
+        and plate.has_sound_steps(experiment)
+        and plate.has_sound_tips(experiment)
+        and plate.lists_unvouched_tubes()
     }
   }
 
-  // A tube of mix is listed if it's pipetted into a sample's well and reaches no blank of that
-  // recipe, and only then.
+  // The plates together draw no ingredient or sample below its unusable remainder.
   claim if succeeds {
-    every used: TubeUse {
-      result.unvouched.has(used)
-        == (vouching.fills_a_sample(result.wells, result.moves(), used)
-          and not vouching.reaches_a_blank(result.wells, result.moves(), used))
-    }
+    supplies.overdraws_nothing(experiment, moves_of(result.plates))
   }
 
-  wells = layout.assign(experiment, experiment.requests)
-  moves = transfers.list(experiment, wells, batches.fills(experiment, experiment.requests, wells))
+  // Nor one that starts with the amount that the plan says it needs, and no less would do.
+  claim if succeeds {
+    supplies.covers_every_draw(result.supplies, experiment, moves_of(result.plates))
+      and supplies.lists_nothing_else(result.supplies, experiment, moves_of(result.plates))
+  }
+
+  var plates = List<PlatePlan>(), moves = List<Transfer>(), next_tube: Size = 0
+  for share in spreading.split(experiment) {
+    plate = compile_plate(experiment, share.requests(), edit next_tube)
+    moves.append(plate.steps.map(step => step.transfer))
+    plates.push(plate)
+  }
+
+  tip_counts = List.filled_by(
+    experiment.equipment.pipettes.size,
+    pipette => plates.sum(plate => plate.tip_counts[pipette]),
+  )
+
+  Plan { plates, supplies: supplies.list(experiment, moves), tip_counts }
+}
+
+// Its tubes of mix take their numbers from `next_tube`.
+fn compile_plate(experiment: Experiment, requests: [Request], edit next_tube: Size) -> PlatePlan {
+  // Each request gets its wells, and no other well is used.
+  claim if succeeds { layout.meets_requests(experiment, requests, result.wells) }
+
+  claim if succeeds { result.is_audited(experiment) }
+  claim if succeeds { result.has_sound_steps(experiment) }
+  claim if succeeds { result.has_sound_tips(experiment) }
+  claim if succeeds { result.lists_unvouched_tubes() }
+
+  wells = layout.assign(experiment, requests)
+  var moves = transfers.list(experiment, wells, batches.fills(experiment, requests, wells))
+  next_tube = transfers.number_tubes_from(edit moves, next_tube)
   if not audit.passes(experiment, wells, moves) { panic("the plan failed its own audit") }
 
   steps = tips.assign(moves, experiment.equipment.pipettes) catch e {
@@ -107,7 +137,7 @@ pub fn compile(experiment: Experiment) -> Plan {
 
   tip_counts = tips.count(steps, experiment.equipment.pipettes.size)
   unvouched = vouching.unvouched(wells, moves)
-  Plan { wells, supplies: supplies.list(experiment, moves), steps, tip_counts, unvouched }
+  PlatePlan { wells, steps, tip_counts, unvouched }
 }
 
 fn unmeasurable(experiment: Experiment, wells: [Reaction?], transfer: Transfer) -> Mistake {

@@ -8,7 +8,8 @@ test "a volume that no pipette can measure is reported at its recipe" {
 
 test "an ingredient is refused if even a full tube of mix has too little of it to measure" {
   lines = "recipe trout\n  water 100 uL\n  probe 0.03 uL\n  sample 2 uL\ntest all with trout"
-  expect compile(experiment_of(lines.replace("0.03", "0.04"))).steps.size == 6
+  expect compile(experiment_of(lines.replace("0.03", "0.04"))).plates.map(plate => plate.steps.size)
+    == [6]
   expect compile(experiment_of(lines)) fails Mistake {
     line: 7,
     message: "no pipette can measure 0.03 µL of probe for recipe 'trout', even in a mix that fills a tube",

@@ -3,7 +3,7 @@ import unicode
 import ./experiment { Experiment }
 import ./layout
 import ./pipettes { Strokes }
-import ./plan { Plan }
+import ./plan { Plan, PlatePlan }
 import ./plate_map
 import ./supplies { Supply }
 import ./tips { Step }
@@ -11,14 +11,32 @@ import ./transfers { Target, Transfer }
 import ./volume { Volume }
 
 pub fn text(experiment: Experiment, plan: Plan) -> Text {
-  sections = [
-    "PLATE MAP\n{plate_map.draw(experiment, plan.wells)}",
-    "SUPPLIES (µL)\n{supply_list(plan.supplies)}",
-    "TRANSFERS\n{transfer_list(experiment, plan.steps)}",
+  supplies = "SUPPLIES (µL)\n{supply_list(plan.supplies)}"
+  if plan.plates is [only] {
+    var sections = plate_sections(experiment, only)
+    sections.insert(1, supplies)
+    return sections.join("\n")
+  }
+
+  var sections: List<Text> = [
+    "ALL PLATES\n",
+    supplies,
     "TIPS\n{tip_count(experiment, plan.tip_counts)}",
   ]
+  for at, plate in plan.plates {
+    sections.push("PLATE {at + 1} OF {plan.plates.size}\n")
+    sections.append(plate_sections(experiment, plate))
+  }
 
   sections.join("\n")
+}
+
+fn plate_sections(experiment: Experiment, plate: PlatePlan) -> List<Text> {
+  [
+    "PLATE MAP\n{plate_map.draw(experiment, plate.wells)}",
+    "TRANSFERS\n{transfer_list(experiment, plate.steps)}",
+    "TIPS\n{tip_count(experiment, plate.tip_counts)}",
+  ]
 }
 
 fn supply_list(supplies: [Supply]) -> Text {

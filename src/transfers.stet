@@ -55,3 +55,17 @@ pub fn list(experiment: Experiment, wells: [Reaction?], fills: [Fill]) -> List<T
 
   reagents + samples
 }
+
+// Makes a plate's tubes of mix follow those of the plates before it. Returns the next free number.
+pub fn number_tubes_from(edit moves: [Transfer], first: Size) -> Size {
+  var next = first
+  for edit transfer in moves {
+    if transfer.from is :reagent(:mix(tube)) { transfer.from = :reagent(:mix(first + tube)) }
+    if transfer.to is :mix(tube) {
+      transfer.to = :mix(first + tube)
+      next = max(next, first + tube + 1)
+    }
+  }
+
+  next
+}

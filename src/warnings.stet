@@ -2,22 +2,31 @@
 // tubes of mix that no blank vouches for.
 import ./experiment { Experiment }
 import ./plan { Plan }
+import ./vouching { TubeUse }
 
 pub fn find(experiment: Experiment, compiled: Plan) -> List<Text> {
-  reactions = compiled.wells.filter_map(well => well)
+  reactions = compiled.plates.flat_map(plate => plate.wells.filter_map(well => well))
+  subjects = Set.of(reactions.map(reaction => reaction.subject))
   var warnings = List<Text>()
   for at, sample in experiment.samples {
-    if not reactions.any(reaction => reaction.subject == :sample(at)) {
-      warnings.push("sample '{sample.name}' isn't tested")
+    if not subjects.has(:sample(at)) { warnings.push("sample '{sample.name}' isn't tested") }
+  }
+
+  var tested = Set<Size>(), with_blanks = Set<Size>()
+  for reaction in reactions {
+    match reaction.subject {
+      :sample(_) => tested.add(reaction.recipe)
+      :blank(_) => with_blanks.add(reaction.recipe)
     }
   }
 
-  tested = Set.of(
-    reactions.filter(reaction => reaction.subject is :sample(_)).map(reaction => reaction.recipe)
-  )
+  unvouched =
+    compiled.plates.flat_map(plate => plate.unvouched.keys()).group_by(used => used.recipe)
   for heading in experiment.headings {
     if heading.recipe is some(recipe) and tested.has(recipe) {
-      warnings.append(about_blanks(heading.name, recipe, compiled))
+      warnings.append(
+        about_blanks(heading.name, with_blanks.has(recipe), unvouched.get(recipe) else [])
+      )
     } else if not heading.is_base {
       warnings.push("recipe '{heading.name}' isn't tested")
     }
@@ -26,12 +35,9 @@ pub fn find(experiment: Experiment, compiled: Plan) -> List<Text> {
   warnings
 }
 
-fn about_blanks(name: Str, recipe: Size, compiled: Plan) -> List<Text> {
-  has_blank = compiled.wells.any(
-    well => well is some(reaction) and reaction.recipe == recipe and reaction.subject is :blank(_)
-  )
+fn about_blanks(name: Str, has_blank: Bool, unvouched: [TubeUse]) -> List<Text> {
   if not has_blank { return ["recipe '{name}' has no blank"] }
 
-  tubes = compiled.unvouched.filter(used => used.recipe == recipe).map(used => used.tube)
+  tubes = unvouched.map(used => used.tube)
   tubes.sorted().map(tube => "recipe '{name}' has no blank from {plan.mix_name(tube)}")
 }

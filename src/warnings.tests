@@ -58,3 +58,12 @@ test "a tube that can only serve one well is named" {
   expect warnings_with_tubes_of(40, "{recipe}\ntest weir with trout\nblank water with trout")
     == ["sample 'ford' isn't tested", "recipe 'trout' has no blank from mix 1"]
 }
+
+test "warnings come once for the file, and a tube needs a blank on its own plate" {
+  expect warnings_for("plates up to 4\nsample mill\ntest weir, ford with eel, trout repeats 8")
+    == ["sample 'mill' isn't tested", "recipe 'trout' has no blank", "recipe 'eel' has no blank"]
+
+  lines = "plates up to 2\n{trout}\ntest all with trout repeats 12\nblank water with trout"
+  expect warnings_with_tubes_of(200, lines)
+    == ["recipe 'trout' has no blank from mix 2", "recipe 'trout' has no blank from mix 4"]
+}

@@ -19,10 +19,13 @@ expect_plan() {
   diff "$examples/$1.plan" out
 }
 
-for example in survey control; do
+for example in survey control two-plates two-recipes; do
   expect_plan $example
   test ! -s err
 done
+
+expect_plan small-tubes
+test "$(cat err)" = "$examples/small-tubes.recipe: warning: recipe 'trout' has no blank from mix 3"
 
 sed 's/have 50 uL/have 12 uL/' "$examples/survey.recipe" > short
 expect_exit 1 "$PROGRAM" - < short > out
