@@ -10,6 +10,7 @@ pub data Lab {
   unusable: Int,
   spare_percent: Int,
   stocks: Map<Text, Stock>,
+  // In the order that they have to go in.
   samples: List<Text>,
 }
 
@@ -32,7 +33,9 @@ pub data Bench {
   tips_taken: Map<Text, Int> = Map(),
   // The mixes that have been started, with the volumes that their instructions promised.
   promised: Map<Text, Int> = Map(),
-  // How much has been taken from each ingredient and sample.
+  // The position of the last sample that went in.
+  last_sample: Int = 0,
+  // How much has been taken from each ingredient and sample, on this plate and those before it.
   drawn: Map<Text, Int> = Map(),
 }
 
@@ -51,10 +54,25 @@ fn section(report: Str, heading: Str, next: Str) -> List<Str> {
   rest.cut_text(next).0.lines().filter(line => not line.is_empty())
 }
 
+// The text for each plate. A plan of one is all about that one.
+pub fn pages(report: Str) -> List<Str> {
+  if not report.starts_with("ALL PLATES\n\n") { return [report] }
+
+  count = report.count("PLATE MAP\n")
+  expect count > 1
+  var found = List<Str>()
+  for number in 1..=count {
+    rest = report.cut_text("\n\nPLATE {number} OF {count}\n\n").1 else panic("no plate {number}")
+    found.push(rest.cut_text("\nPLATE {number + 1} OF").0)
+  }
+
+  found
+}
+
 // Returns the subject and the recipe that the map shows in each well that isn't empty.
-pub fn read_map(report: Str) -> Map<Text, (Text, Text)> {
+pub fn read_map(page: Str) -> Map<Text, (Text, Text)> {
   var wells = Map<Text, (Text, Text)>()
-  lines = section(report, "PLATE MAP\n", "SUPPLIES")
+  lines = section(page.cut_text("TRANSFERS").0, "PLATE MAP\n", "SUPPLIES")
   var columns = cells(lines[0])
   for at, line in lines {
     row = cells(line)
@@ -81,32 +99,24 @@ pub fn filled_from(report: Str, tube: Str) -> List<Text> {
 }
 
 // Starts each tube with what it has, or else with no more than the plan says that it needs, and
-// follows the steps.
-pub fn follow(report: Str, lab: Lab) -> Bench {
+// follows the steps. Returns the bench as each plate leaves it.
+pub fn follow(report: Str, lab: Lab) -> List<Bench> {
   var bench = Bench {}
-  supplies = section(report, "SUPPLIES (µL)\n", "TRANSFERS")[1..].map(line => cells(line))
+  supplies = section(report, "SUPPLIES (µL)\n", "\n\n")[1..].map(line => cells(line))
   for supply in supplies {
     [name, _, _, needed, _] = supply else panic("not a supply")
     level = lab.stocks[name].has else hundredths(needed)
     bench.vessels[name] = Vessel { level, liquids: Map.of_pairs([(Text(name), F64(level))]) }
   }
 
-  var being_made = ""
-  for line in section(report, "TRANSFERS\n", "TIPS")[1..] {
-    if cells(line)[0].to_int() is not none {
-      bench.do_step(cells(line), being_made, lab)
-      continue
-    }
+  var finished = List<Bench>()
+  for page in pages(report) {
+    bench.fill_plate(page, lab)
+    finished.push(bench)
 
-    if bench.promised.get(being_made) is some(level) {
-      expect bench.vessels[being_made].level == level
-    }
-
-    being_made = ""
-    if line.words().list() is ["Make", amount, "µL", "of", "mix", number, ..] {
-      being_made = "mix {number}"
-      expect bench.promised.put(being_made, hundredths(amount)) is none
-    }
+    // Only the ingredients and samples are kept for the next plate.
+    bench.vessels.retain((name, _) => lab.stocks.has(name))
+    bench = Bench { vessels: bench.vessels, drawn: bench.drawn }
   }
 
   // Each tube that was used is listed once, and what it needs is only just enough.
@@ -118,23 +128,54 @@ pub fn follow(report: Str, lab: Lab) -> Bench {
     expect if stock.has is some(has) { hundredths(supply[4]) == has } else { supply[4] == "-" }
   }
 
-  for line in section(report, "TIPS\n", "In all") {
-    expect cells(line)[1].to_int() == (bench.tips_taken.get(cells(line)[0]) else 0)
+  labels = finished.flat_map(plate => plate.promised.keys())
+  expect labels == List.filled_by(labels.size, at => "mix {at + 1}")
+  check_tips(report, finished.map(plate => plate.tips_taken))
+  finished
+}
+
+// The first tip count in the text has to be the total for these plates.
+fn check_tips(text: Str, taken: [Map<Text, Int>]) {
+  for line in section(text, "TIPS\n", "In all") {
+    expect cells(line)[1].to_int() == taken.sum(plate => plate.get(cells(line)[0]) else 0)
   }
 
-  expect section(report, "In all", "\n")[0].trim().to_int() == bench.tips_taken.values().sum()
-  for mix, _ in bench.promised {
-    left = bench.vessels[mix]
+  expect section(text, "In all", "\n")[0].trim().to_int()
+    == taken.sum(plate => plate.values().sum())
+}
+
+fn Bench.fill_plate(edit self, page: Str, lab: Lab) {
+  var being_made = "", steps_done = 0
+  for line in section(page, "TRANSFERS\n", "TIPS")[1..] {
+    if cells(line)[0].to_int() is some(number) {
+      @do_step(cells(line), being_made, lab)
+      steps_done += 1
+      expect number == steps_done
+      continue
+    }
+
+    if @promised.get(being_made) is some(level) { expect @vessels[being_made].level == level }
+
+    being_made = ""
+    if line.words().list() is ["Make", amount, "µL", "of", "mix", number, ..] {
+      being_made = "mix {number}"
+      expect @promised.put(being_made, hundredths(amount)) is none
+    }
+  }
+
+  check_tips(page, [@tips_taken])
+  for mix, _ in @promised {
+    left = @vessels[mix]
     expect (left.level - lab.unusable) * 100 >= left.given_to_wells * lab.spare_percent
   }
-
-  bench
 }
 
 fn Bench.do_step(edit self, step: [Str], being_made: Str, lab: Lab) {
   [_, from, to, volume, pipette, tip, ..] = step else panic("not a step")
   expect from != being_made
     and (to == being_made or (being_made == "" and not to.starts_with("mix")))
+
+  if lab.samples.find(from) is some(sample) { expect replace(edit @last_sample, sample) <= sample }
 
   var strokes = List<Int>()
   for run in (step.get(6) else "1 x {volume}").split_text(" + ") {

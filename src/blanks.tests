@@ -8,8 +8,8 @@ import ./surveys { Recipe, WantedWell }
 data Wells { recipe: Recipe, samples: List<Text> = [], blanks: List<Text> = [] }
 
 // A tube that's pipetted into a sample's well has to reach a blank of that recipe, unless there are
-// too few blanks or no tube of its mix could serve two wells. The warnings have to name just those.
-pub fn check(finished: Bench, lab: Lab, plate: Map<Text, WantedWell>, warnings: [Text]) {
+// too few blanks or no tube of its mix could serve two wells. Returns the warnings that are due.
+pub fn check(finished: Bench, lab: Lab, plate: Map<Text, WantedWell>) -> List<Text> {
   var by_recipe = Map<Text, Wells>()
   for name, well in plate {
     edit wells = by_recipe.get_or_insert(well.recipe.name, Wells { recipe: well.recipe })
@@ -32,7 +32,7 @@ pub fn check(finished: Bench, lab: Lab, plate: Map<Text, WantedWell>, warnings: 
     }
   }
 
-  expect warnings.filter(warning => warning.contains("no blank")).sorted() == expected.sorted()
+  expected
 }
 
 // How many of these wells a tube was pipetted into.

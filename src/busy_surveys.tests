@@ -2,8 +2,8 @@
 // impossible line gets it refused, so this makes such lines rare.
 import random { Rng }
 import ./surveys {
-  Doses, Have, Ingredient, Kit, Measure, Model, Remainder, Request, Sample, Stocking, Subjects,
-  Survey, Total, Tube, Variation,
+  Control, Doses, Have, Ingredient, Kit, Measure, Model, Plates, Remainder, Request, Sample,
+  Stocking, Subjects, Survey, Total, Tube, Variation,
 }
 
 fn pick<T: Copy>(edit rng: Rng, items: [T]) -> T { rng.choice(items) else panic("it isn't empty") }
@@ -97,4 +97,30 @@ pub fn crowded(seed: u64) -> Survey {
     base: [(Ingredient.water, Measure.large)] + doses(edit rng, 3),
     variations,
   }
+}
+
+// One of the surveys above, with controls, on plates that are often too small for all of it.
+pub fn spread_out(seed: u64) -> Survey {
+  var rng = random.new(~seed)
+  var survey = if rng.chance(0.5) { from_seed(seed) } else { crowded(seed) }
+  for edit varied in survey.variations {
+    is_tested = varied.requests.any(asked => asked.subjects is not :blanks(_, _))
+    if not rng.chance(if is_tested { 0.7 } else { 0.1 }) { continue }
+
+    controls = Request {
+      subjects: :controls(pick(edit rng, Control.all), some_of(edit rng, Control.all, 1)),
+      also: if rng.chance(0.2) { [1] } else { [] },
+      repeats: rng.between(1, 2),
+    }
+
+    varied.requests.insert(rng.between(0, varied.requests.size), controls)
+  }
+
+  survey.other_plates = Plates {
+    rows: rng.between(2, 4),
+    columns: rng.between(4, 8),
+    allowed: if rng.chance(0.8) { 50 } else { rng.between(1, 4) },
+  }
+
+  survey
 }

@@ -4,8 +4,9 @@ import ./bench { Lab }
 import ./blanks
 import ./busy_surveys
 import ./examples
+import ./plating { Plate }
 import ./refusals
-import ./surveys { Request, Survey, WantedWell }
+import ./surveys { Request, Survey }
 
 fn with_tool(scene: fn()) { scenarios.run(main, autostart: false, scene) }
 
@@ -154,13 +155,18 @@ fn check_survey(survey: Survey) -> Outcome {
     return :mistaken
   }
 
+  plates = plating.plates_of(wanted, survey.plates()) catch expected {
+    expect refusal(survey.source()) == expected.message
+    return :mistaken
+  }
+
   output = compile(survey.source()) catch mistake {
     refusals.check(mistake.message, survey.lab(), wanted)
     return :unmeasurable
   }
 
   // What a tube has doesn't change the plan, so the plan without any `have` says what's enough.
-  drawn = check_plan(output, survey.lab(), wanted)
+  drawn = check_plan(output, survey.lab(), plates)
   holdings = survey.holdings(drawn)
   if holdings.is_empty() { return :planned }
   (source, lab) = (survey.source(holdings), survey.lab(holdings))
@@ -169,25 +175,33 @@ fn check_survey(survey: Survey) -> Outcome {
     return :short
   }
 
-  expect check_plan(compile(source), lab, wanted) == drawn
+  expect check_plan(compile(source), lab, plates) == drawn
   :planned
 }
 
-// Follows a printed plan, compares the plate with the wanted wells, and returns what was drawn.
-fn check_plan(output: Output, lab: Lab, wanted: [WantedWell]) -> Map<Text, Int> {
-  finished = bench.follow(output.report, lab)
-  plate = surveys.plate_of(wanted)
-  expect bench.read_map(output.report)
-    == Map.of_pairs(plate.map((name, well) => (name, well.label())))
-  for name, well in plate { expect finished.vessels[name].holds_exactly(well.contents()) }
+// Follows a printed plan, compares each plate with the wanted one, and returns what was drawn.
+fn check_plan(output: Output, lab: Lab, plates: [Plate]) -> Map<Text, Int> {
+  (pages, benches) = (bench.pages(output.report), bench.follow(output.report, lab))
+  expect pages.size == plates.size
 
-  // No other well was touched.
-  for name, _ in finished.vessels {
-    expect plate.has(name) or finished.promised.has(name) or lab.stocks.has(name)
+  var warnings = Set<Text>()
+  for at, plate in plates {
+    finished = benches[at]
+    expect bench.read_map(pages[at])
+      == Map.of_pairs(plate.map((name, well) => (name, well.label())))
+    for name, well in plate { expect finished.vessels[name].holds_exactly(well.contents()) }
+
+    // No other well was touched.
+    for name, _ in finished.vessels {
+      expect plate.has(name) or finished.promised.has(name) or lab.stocks.has(name)
+    }
+
+    warnings.extend(blanks.check(finished, lab, plate))
   }
 
-  blanks.check(finished, lab, plate, output.warnings)
-  finished.drawn
+  expect output.warnings.filter(warning => warning.contains("no blank")).sorted()
+    == warnings.keys().sorted()
+  benches[plates.size - 1].drawn
 }
 
 test "following a printed plan keeps every rule, and gives each well its recipe" (survey: Survey) {
@@ -207,6 +221,15 @@ test "busy surveys meet each kind of refusal, but most get a plan" {
   outcomes = List.filled_by(100, seed => check_survey(busy_surveys.from_seed(u64(seed))))
   expect Outcome.all.all(outcome => outcomes.has(outcome))
   expect outcomes.count(outcome => outcome == :planned) > 50
+}
+
+test "the same holds for a survey with controls, on small plates" (seed: u64) {
+  _ = check_survey(busy_surveys.spread_out(seed))
+}
+
+test "many of those surveys get a plan of several plates" {
+  spread = List.filled_by(100, seed => busy_surveys.spread_out(u64(seed)))
+  expect spread.count(survey => printed_for(survey.source()).starts_with("ALL PLATES")) > 30
 }
 
 // Generated surveys are seldom this large or this alike, so they seldom nest mixes or fill tubes.

@@ -1,10 +1,14 @@
 // Generated surveys, with what their plates should end up holding.
 import ./bench { Lab, Stock }
 
-const rows = 16
-const columns = 24
-pub const plate_size = rows * columns
 const well_capacity = 10000
+
+pub type Rows = Int where 1 <= it <= 16
+pub type Columns = Int where 1 <= it <= 24
+pub type PlateCount = Int where 1 <= it <= 50
+
+// The `plate` line, and the `plates` line if there is one.
+pub data Plates { rows: Rows, columns: Columns, allowed: PlateCount? }
 
 // Some of these make premixing hard. Volumes are in hundredths of a microliter.
 pub table Kit | least: Int | most: Int | other_least: Int | other_most: Int | tube: Int
@@ -44,6 +48,7 @@ pub table Total | hundredths: Int {
 
 pub type Ingredient = water | buffer | enzyme | primer | probe | dye
 pub type Sample = weir | ford | mill
+pub type Control = gblock | tissue
 pub type Repeats = Int where 1 <= it <= 6
 pub type Spare = Int where 0 <= it <= 30
 pub type Doses = List<(Ingredient, Measure)>
@@ -69,8 +74,12 @@ fn Tube.name(self) -> Text {
   }
 }
 
-// The names on a `test` line or a `blank` line. Each list is its first name and then the others.
-pub type Subjects = samples(Sample, List<Sample>) | all | blanks(Ingredient, List<Ingredient>)
+// The names on a `test`, `blank` or `control` line. Each list is its first name and then the rest.
+pub type Subjects =
+  | samples(Sample, List<Sample>)
+  | all
+  | blanks(Ingredient, List<Ingredient>)
+  | controls(Control, List<Control>)
 
 // Asks for wells of the recipe that it follows, and of those that are `also` this far above that.
 pub data Request { subjects: Subjects, also: List<Distance> = [], repeats: Repeats }
@@ -81,6 +90,7 @@ fn Subjects.names(self) -> List<Text> {
     :samples(first, others) => Set.of([first] + others).map(sample => "{sample.name}")
     :all => sample_names()
     :blanks(first, others) => Set.of([first] + others).map(stand_in => "{stand_in.name}")
+    :controls(first, others) => Set.of([first] + others).map(control => "{control.name}")
   }
 }
 
@@ -93,6 +103,7 @@ fn Request.line(self, follows: Int) -> Text {
     :samples(_, _) => "test {@subjects.names().join(", ")}"
     :all => "test all"
     :blanks(_, _) => "blank {@subjects.names().join(", ")}"
+    :controls(_, _) => "control {@subjects.names().join(", ")}"
   }
 
   recipes = @recipes(follows).map(recipe => "r{recipe}").join(", ")
@@ -118,6 +129,20 @@ pub data Survey {
   base: Doses,
   base_total: Total? = none,
   variations: List<Variation>,
+  // If it's none, there's one plate of 384 wells.
+  other_plates: Plates? = none,
+}
+
+pub fn Survey.plates(self) -> Plates {
+  @other_plates else Plates { rows: 16, columns: 24, allowed: none }
+}
+
+// Only those that a `control` line names are declared, or the others would be among `all`.
+fn Survey.control_names(self) -> List<Text> {
+  requests = @variations.flat_map(variation => variation.requests)
+  Control.all
+    .map(control => "{control.name}")
+    .filter(name => requests.any(request => request.subjects.names().has(name)))
 }
 
 fn Survey.pipettes(self) -> Map<Text, (Int, Int)> {
@@ -214,13 +239,15 @@ fn Survey.declare(self, keyword: Str, names: [Text], holdings: Map<Text, Int>) -
 pub fn Survey.source(self, holdings: Map<Text, Int> = Map()) -> Text {
   pipettes = @pipettes()
     .map((name, (least, most)) => "pipette {name} from {microliters(least)} to {microliters(most)}")
+  limit = if @plates().allowed is some(allowed) { "plates up to {allowed}" } else { "" }
   var text = """
-    plate {rows} x {columns} wells of {microliters(well_capacity)}
+    plate {@plates().rows} x {@plates().columns} wells of {microliters(well_capacity)}
+    {limit}
     {pipettes.join("\n")}
     tubes of {microliters(@kit.tube)} unusable {microliters(@kit.unusable)}
     spare {@spare}%
     {@declare("ingredient", ingredient_names(), holdings)}
-    {@declare("sample", sample_names(), holdings)}
+    {@declare("sample", @control_names() + sample_names(), holdings)}
     recipe base
     {text_of(@base_lines())}
     """
@@ -244,10 +271,10 @@ pub fn Survey.lab(self, holdings: Map<Text, Int> = Map()) -> Lab {
     unusable: @kit.unusable,
     spare_percent: @spare,
     stocks: Map.of(
-      tube_names(),
+      ingredient_names() + @control_names() + sample_names(),
       name => (name, Stock { has: holdings.get(name), unusable: @unusable(name) }),
     ),
-    samples: sample_names(),
+    samples: sample_names() + @control_names(),
   }
 }
 
@@ -293,8 +320,8 @@ fn recipe_of(name: Str, lines: Lines) -> Recipe {
 // A volume as the program's messages write it.
 pub fn shown(hundredths: Int) -> Text { "{F64(hundredths) / 100.0} µL" }
 
-// A blank's subject is its stand-in.
-pub data WantedWell { recipe: Recipe, subject: Text, is_blank: Bool }
+// A blank's subject is its stand-in. Only a well from a `test` line is in a `set`.
+pub data WantedWell { recipe: Recipe, subject: Text, is_blank: Bool, set: Int? }
 
 // What the plate map shows.
 pub fn WantedWell.label(self) -> (Text, Text) {
@@ -316,7 +343,9 @@ pub fn Survey.wanted_wells(self) -> List<WantedWell> {
       is_blank = request.subjects is :blanks(_, _)
       for recipe in request.recipes(follows: at) {
         for subject in request.subjects.names() {
-          wanted.grow_by(request.repeats, WantedWell { recipe: recipes[recipe], subject, is_blank })
+          set: Int? = if request.subjects is :samples(_, _) | :all { wanted.size } else { none }
+          well = WantedWell { recipe: recipes[recipe], subject, is_blank, set }
+          wanted.grow_by(request.repeats, well)
         }
       }
     }
@@ -325,7 +354,7 @@ pub fn Survey.wanted_wells(self) -> List<WantedWell> {
   wanted
 }
 
-// The message for a survey whose wells can't be made with any pipettes.
+// The message for a survey whose wells can't be made with any pipettes or plates.
 pub fn mistake_in(wanted: [WantedWell]) -> Text? {
   if wanted.is_empty() {
     return "the file has no 'test' or 'blank' line, so it fills no well"
@@ -335,8 +364,14 @@ pub fn mistake_in(wanted: [WantedWell]) -> Text? {
     if well.recipe.mistake is some(message) { return message }
   }
 
-  if wanted.size <= plate_size { return none }
-  "{wanted.size} wells are needed, but the plate has {plate_size}"
+  for control in wanted.filter(well => well.set is none and not well.is_blank) {
+    name = control.recipe.name
+    if not wanted.any(well => well.set is not none and well.recipe.name == name) {
+      return "recipe '{name}' has a control, but no 'test' line uses it"
+    }
+  }
+
+  none
 }
 
 // The message that names the tubes that are short, if any are.
@@ -351,14 +386,3 @@ pub fn shortage_in(lab: Lab, drawn: Map<Text, Int>) -> Text? {
 
   if lines.is_empty() { none } else { "there isn't enough in these tubes:{lines}" }
 }
-
-// Puts the samples in the first wells and the blanks in the last, and names each well.
-pub fn plate_of(wanted: [WantedWell]) -> Map<Text, WantedWell> {
-  blanks = wanted.filter(well => well.is_blank)
-  var plate = Map<Text, WantedWell>()
-  for at, well in wanted.filter(well => not well.is_blank) { plate[well_name(at)] = well }
-  for at, well in blanks { plate[well_name(plate_size - blanks.size + at)] = well }
-  plate
-}
-
-fn well_name(at: Int) -> Text { "{Char('A' + u8(at / columns))}{at % columns + 1}" }
