@@ -71,14 +71,15 @@ pub fn list(experiment: Experiment, moves: [Transfer]) -> List<Supply> {
   claim if succeeds { covers_every_draw(result, experiment, moves) }
   claim if succeeds { lists_nothing_else(result, experiment, moves) }
 
+  totals = add_up(moves)
   ingredients = List.filled_by(
     experiment.ingredients.size,
-    at => Supply(experiment.ingredients[at], drawn_from(moves, :reagent(:ingredient(at)))),
+    at => Supply(experiment.ingredients[at], drawn_from(totals, :reagent(:ingredient(at)))),
   )
 
   samples = List.filled_by(
     experiment.samples.size,
-    at => Supply(experiment.samples[at], drawn_from(moves, :sample(at))),
+    at => Supply(experiment.samples[at], drawn_from(totals, :sample(at))),
   )
 
   if ingredients.any(supply => supply.is_short()) or samples.any(supply => supply.is_short()) {
@@ -88,15 +89,26 @@ pub fn list(experiment: Experiment, moves: [Transfer]) -> List<Supply> {
   (ingredients + samples).filter(supply => supply.drawn > 0)
 }
 
-fn drawn_from(moves: [Transfer], source: Source) -> Volume {
-  claim result.units == total_drawn(moves, source)
+// How much is drawn from each tube that's used.
+type Totals = Map<Source, Volume>
 
-  var drawn: Volume = 0
-  for transfer in moves {
-    if transfer.from == source { drawn += transfer.volume }
+fn drawn_from(totals: Totals, source: Source) -> Volume { totals.get(source) else 0 }
+
+fn add_up(moves: [Transfer]) -> Totals {
+  claim every source: Source {
+    drawn_from(result, source).units == total_drawn(moves, source)
   }
 
-  drawn
+  var totals: Totals = Map()
+  for at, transfer in moves {
+    invariant every source: Source {
+      drawn_from(totals, source).units == total_drawn(moves[..at], source)
+    }
+
+    totals.get_or_insert(transfer.from, 0) += transfer.volume
+  }
+
+  totals
 }
 
 fn Supply.is_short(self) -> Bool { @drawn > 0 and @stock.has is some(has) and has < @needed }

@@ -45,3 +45,31 @@ END
 
 "$PROGRAM" recipes > out 2> err
 seq 501 512 | sed "s/^/recipes: warning: recipe 'trout' has no blank from mix /" | diff - err
+
+# Fills 50 such plates, each with a control, a blank and 1,534 different samples.
+many_samples() {
+  sed '/^test/,$d; s/of 80 uL/of 50 mL/' recipes
+  echo 'plates up to 50'
+  seq "$1" | sed 's/^/sample s/'
+  echo 'test all with trout'
+  echo 'control weir with trout'
+  echo 'blank water with trout'
+}
+
+many_samples 76700 | "$PROGRAM" - > out 2> err
+test ! -s err
+grep -qx 'PLATE 50 OF 50' out
+grep -qE '^weir +100 +10 +110 ' out
+grep -qE ' s76700 +AF47 ' out
+grep -qE ' mix 50 +AF48 ' out
+
+# These are 100 million sets, which have to be counted without being listed.
+{
+  many_samples 15360 | sed '/^test/,$d; /weir/d'
+  seq 6500 | sed 's/.*/recipe r& from trout/'
+  echo "test all with $(seq 6500 | sed 's/^/r/' | paste -sd, -)"
+} > too-many
+
+code=0
+"$PROGRAM" too-many > out 2> err || code=$?
+test "$code: $(cat out err)" = '1: too-many: 65000 plates are needed, but the file allows 50'
