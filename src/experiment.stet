@@ -53,8 +53,14 @@ pub data Experiment {
 // All that a well of this recipe holds.
 pub fn Recipe.total(self) -> Volume { @doses.sum(dose => dose.volume) + @sample_volume }
 
+pub spec fn names_recipe(requests: [Request], recipe: Size) -> Bool {
+  any request in requests { request.recipes.has(recipe) }
+}
+
 // The recipes that some requests name, in the order that they first do.
 pub fn recipes_in(requests: [Request]) -> Set<Size> {
+  claim every recipe: Size { result.has(recipe) == names_recipe(requests, recipe) }
+
   var named = Set<Size>()
   for request in requests { named.extend(request.recipes) }
   named

@@ -8,9 +8,13 @@ import ./syntax { Mistake }
 pub data Reaction { recipe: Size, subject: Subject }
 
 // The number of wells that a request asks for, of one subject with one recipe.
-spec fn asked_for(request: Request, reaction: Reaction) -> Int {
+pub spec fn asked_for(request: Request, reaction: Reaction) -> Int {
   request.recipes.count_of(reaction.recipe) * request.subjects.count_of(reaction.subject)
     * request.repeats
+}
+
+pub spec fn asked_by(requests: [Request], reaction: Reaction) -> Int {
+  requests.sum(request => asked_for(request, reaction))
 }
 
 // Every subject has as many wells with each recipe as were asked for, which may be none.
@@ -21,7 +25,7 @@ pub spec fn meets_requests(
 ) -> Bool {
   wells.size == experiment.equipment.plate.rows * experiment.equipment.plate.columns
     and every reaction: Reaction {
-      wells.count(well => well == reaction) == requests.sum(request => asked_for(request, reaction))
+      wells.count(well => well == reaction) == asked_by(requests, reaction)
     }
 }
 

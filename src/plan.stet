@@ -1,12 +1,12 @@
 // Compiles an experiment into the steps that fill its plates.
 import ./audit
 import ./batches
-import ./experiment { Experiment, Request }
+import ./experiment { Experiment }
 import ./layout { Reaction }
 import ./liquids
 import ./pipettes
 import ./sizing
-import ./spreading
+import ./spreading { Share }
 import ./supplies { Supply }
 import ./syntax { Mistake }
 import ./tips { Step }
@@ -16,6 +16,7 @@ import ./vouching { TubeUse }
 
 // All that's done for one plate. It has a tip count for each pipette.
 pub data PlatePlan {
+  share: ProofOnly<Share>,
   wells: List<Reaction?>,
   steps: List<Step>,
   tip_counts: List<Int>,
@@ -30,6 +31,11 @@ spec fn PlatePlan.moves(self) -> [Transfer] { @steps.map(step => step.transfer) 
 spec fn moves_of(plates: [PlatePlan]) -> [Transfer] {
   last = plates.last() else return []
   moves_of(plates[..plates.size - 1]) + last.moves()
+}
+
+// Each request of its share gets its wells, and no other well is used.
+spec fn PlatePlan.meets_its_share(self, experiment: Experiment) -> Bool {
+  layout.meets_requests(experiment, @share.tests + @share.checks, @wells)
 }
 
 // These hold because of the audit, which stops a plan that would break them. A plate starts with no
@@ -80,14 +86,47 @@ spec fn PlatePlan.lists_unvouched_tubes(self) -> Bool {
   }
 }
 
+// A plate's tubes of mix have higher numbers than those of any plate before it.
+spec fn numbers_run_on(plates: [PlatePlan]) -> Bool {
+  every at, plate in plates {
+    every earlier in 0..at {
+      every step in plate.steps {
+        if step.transfer.to is :mix(tube) { plates[earlier].makes_tubes_in(0, tube) }
+      }
+    }
+  }
+}
+
+spec fn PlatePlan.makes_tubes_in(self, first: Int, end: Int) -> Bool {
+  every step in @steps {
+    if step.transfer.to is :mix(tube) { first <= tube < end }
+  }
+}
+
 pub fn compile(experiment: Experiment) -> Plan {
   claim if succeeds {
+    shares = result.plates.map(plate => plate.share)
+    spreading.covers_tests(experiment, shares) and spreading.repeats_checks(experiment, shares)
+  }
+
+  claim if succeeds {
     every plate in result.plates {
-      plate.is_audited(experiment)
+      plate.meets_its_share(experiment)
+        and plate.is_audited(experiment)
         and plate.has_sound_steps(experiment)
         and plate.has_sound_tips(experiment)
         and plate.lists_unvouched_tubes()
     }
+  }
+
+  claim if succeeds { numbers_run_on(result.plates) }
+
+  // Each pipette's count for the survey is the sum of those for the plates.
+  claim if succeeds {
+    result.tip_counts.size == experiment.equipment.pipettes.size
+      and every pipette, counted in result.tip_counts {
+        counted == result.plates.sum(plate => plate.tip_counts[pipette])
+      }
   }
 
   // The plates together draw no ingredient or sample below its unusable remainder.
@@ -102,8 +141,13 @@ pub fn compile(experiment: Experiment) -> Plan {
   }
 
   var plates = List<PlatePlan>(), moves = List<Transfer>(), next_tube: Size = 0
-  for share in spreading.split(experiment) {
-    plate = compile_plate(experiment, share.requests(), edit next_tube)
+  spread = spreading.split(experiment)
+  for at, share in spread {
+    invariant plates.map(plate => plate.share) == spread[..at] and moves == moves_of(plates)
+    invariant every plate in plates { plate.makes_tubes_in(0, next_tube) }
+    invariant numbers_run_on(plates)
+
+    plate = compile_plate(experiment, share, edit next_tube)
     moves.append(plate.steps.map(step => step.transfer))
     plates.push(plate)
   }
@@ -117,15 +161,18 @@ pub fn compile(experiment: Experiment) -> Plan {
 }
 
 // Its tubes of mix take their numbers from `next_tube`.
-fn compile_plate(experiment: Experiment, requests: [Request], edit next_tube: Size) -> PlatePlan {
-  // Each request gets its wells, and no other well is used.
-  claim if succeeds { layout.meets_requests(experiment, requests, result.wells) }
+fn compile_plate(experiment: Experiment, share: Share, edit next_tube: Size) -> PlatePlan {
+  claim if succeeds {
+    old next_tube <= next_tube and result.makes_tubes_in(old next_tube, next_tube)
+  }
 
+  claim if succeeds { result.share == share and result.meets_its_share(experiment) }
   claim if succeeds { result.is_audited(experiment) }
   claim if succeeds { result.has_sound_steps(experiment) }
   claim if succeeds { result.has_sound_tips(experiment) }
   claim if succeeds { result.lists_unvouched_tubes() }
 
+  requests = share.requests()
   wells = layout.assign(experiment, requests)
   var moves = transfers.list(experiment, wells, batches.fills(experiment, requests, wells))
   next_tube = transfers.number_tubes_from(edit moves, next_tube)
@@ -137,7 +184,7 @@ fn compile_plate(experiment: Experiment, requests: [Request], edit next_tube: Si
 
   tip_counts = tips.count(steps, experiment.equipment.pipettes.size)
   unvouched = vouching.unvouched(wells, moves)
-  PlatePlan { wells, steps, tip_counts, unvouched }
+  PlatePlan { share: proof_only(share), wells, steps, tip_counts, unvouched }
 }
 
 fn unmeasurable(experiment: Experiment, wells: [Reaction?], transfer: Transfer) -> Mistake {

@@ -1,5 +1,6 @@
 // Spreads a survey over its plates, by working out the requests that each one has to meet.
-import ./experiment { Experiment, Request, recipes_in }
+import ./experiment { Experiment, Request, names_recipe, recipes_in }
+import ./layout { Reaction, asked_by }
 import ./syntax { Mistake }
 
 // One plate's part of the survey. Its `checks` are the requests for controls and blanks.
@@ -7,10 +8,40 @@ pub data Share { tests: List<Request>, checks: List<Request> }
 
 // They're in the order of the file.
 pub fn Share.requests(self) -> List<Request> {
+  claim every reaction: Reaction {
+    asked_by(result, reaction) == asked_by(@tests, reaction) + asked_by(@checks, reaction)
+  }
+
   (@tests + @checks).sorted_by(request => request.line)
 }
 
+// The plates together have just the wells that the `test` lines ask for.
+pub spec fn covers_tests(experiment: Experiment, shares: [Share]) -> Bool {
+  tests = experiment.requests.filter(request => request.purpose == :test)
+  every reaction: Reaction {
+    shares.sum(share => asked_by(share.tests, reaction)) == asked_by(tests, reaction)
+  }
+}
+
+// A plate has all the controls and blanks of the recipes that it tests, and the first has those of
+// the recipes that are never tested. It has no others.
+pub spec fn repeats_checks(experiment: Experiment, shares: [Share]) -> Bool {
+  tests = experiment.requests.filter(request => request.purpose == :test)
+  checks = experiment.requests.filter(request => request.purpose != :test)
+  every at, share in shares {
+    every reaction: Reaction {
+      belongs = names_recipe(share.tests, reaction.recipe)
+        or (at == 0 and not names_recipe(tests, reaction.recipe))
+      asked_by(share.checks, reaction) == if belongs { asked_by(checks, reaction) } else { 0 }
+    }
+  }
+}
+
 pub fn split(experiment: Experiment) -> List<Share> {
+  claim if succeeds { covers_tests(experiment, result) }
+  claim if succeeds { repeats_checks(experiment, result) }
+  claim if experiment.equipment.plates_allowed is none { succeeds and result.size == 1 }
+
   tests = experiment.requests.filter(request => request.purpose == :test)
   checks = experiment.requests.filter(request => request.purpose != :test)
 
@@ -100,10 +131,30 @@ fn wells_by_recipe(requests: [Request], recipe_count: Size) -> List<Int> {
 
 // Returns a request for each set, which is one sample's repeats with one recipe.
 fn sets_of(tests: [Request]) -> List<Request> {
+  claim every reaction: Reaction { asked_by(result, reaction) == asked_by(tests, reaction) }
+
   var sets = List<Request>()
-  for request in tests {
-    for recipe in request.recipes {
-      for subject in request.subjects {
+  for done, request in tests {
+    invariant every reaction: Reaction {
+      asked_by(sets, reaction) == asked_by(tests[..done], reaction)
+    }
+
+    for row, recipe in request.recipes {
+      invariant every reaction: Reaction {
+        asked_by(sets, reaction)
+          == asked_by(tests[..done], reaction)
+            + request.recipes[..row].count_of(reaction.recipe)
+              * request.subjects.count_of(reaction.subject) * request.repeats
+      }
+
+      spec before = sets
+      for at, subject in request.subjects {
+        invariant every reaction: Reaction {
+          added = request.subjects[..at].count_of(reaction.subject) * request.repeats
+          asked_by(sets, reaction)
+            == asked_by(before, reaction) + (if reaction.recipe == recipe { added } else { 0 })
+        }
+
         sets.push(Request { ..request, subjects: [subject], recipes: [recipe] })
       }
     }
@@ -113,8 +164,17 @@ fn sets_of(tests: [Request]) -> List<Request> {
 }
 
 fn cut(sets: [Request], breaks: [Size]) -> List<List<Request>> {
+  claim every reaction: Reaction {
+    result.sum(group => asked_by(group, reaction)) == asked_by(sets, reaction)
+  }
+
   var groups = List<List<Request>>(), first = 0
   for end in breaks {
+    invariant 0 <= first <= sets.size
+    invariant every reaction: Reaction {
+      groups.sum(group => asked_by(group, reaction)) == asked_by(sets[..first], reaction)
+    }
+
     groups.push(sets[first..end])
     first = end
   }
@@ -131,9 +191,19 @@ fn checks_for(
   tested: Set<Size>,
   is_first: Bool,
 ) -> List<Request> {
+  claim every reaction: Reaction {
+    belongs = names_recipe(sets, reaction.recipe) or (is_first and not tested.has(reaction.recipe))
+    asked_by(result, reaction) == if belongs { asked_by(checks, reaction) } else { 0 }
+  }
+
   here = recipes_in(sets)
   var kept = List<Request>()
-  for request in checks {
+  for at, request in checks {
+    invariant every reaction: Reaction {
+      belongs = here.has(reaction.recipe) or (is_first and not tested.has(reaction.recipe))
+      asked_by(kept, reaction) == if belongs { asked_by(checks[..at], reaction) } else { 0 }
+    }
+
     recipes =
       request.recipes.filter(recipe => here.has(recipe) or (is_first and not tested.has(recipe)))
     if not recipes.is_empty() { kept.push(Request { ..request, recipes }) }

@@ -56,8 +56,24 @@ pub fn list(experiment: Experiment, wells: [Reaction?], fills: [Fill]) -> List<T
   reagents + samples
 }
 
+pub spec fn makes_tubes_in(moves: [Transfer], first: Int, end: Int) -> Bool {
+  every transfer in moves {
+    if transfer.to is :mix(tube) { first <= tube < end }
+  }
+}
+
 // Makes a plate's tubes of mix follow those of the plates before it. Returns the next free number.
 pub fn number_tubes_from(edit moves: [Transfer], first: Size) -> Size {
+  claim first <= result and makes_tubes_in(moves, first, result)
+
+  // Each sample still goes in the same well.
+  claim every at, transfer in moves {
+    before = (old moves)[at]
+    if transfer.from is :sample(_) {
+      transfer.from == before.from and (before.to is :mix(_) or transfer.to == before.to)
+    }
+  }
+
   var next = first
   for edit transfer in moves {
     if transfer.from is :reagent(:mix(tube)) { transfer.from = :reagent(:mix(first + tube)) }
