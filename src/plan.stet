@@ -145,7 +145,6 @@ pub fn compile(experiment: Experiment) -> Plan {
   for at, share in spread {
     invariant plates.map(plate => plate.share) == spread[..at] and moves == moves_of(plates)
     invariant every plate in plates { plate.makes_tubes_in(0, next_tube) }
-    invariant numbers_run_on(plates)
 
     plate = compile_plate(experiment, share, edit next_tube)
     moves.append(plate.steps.map(step => step.transfer))

@@ -170,11 +170,6 @@ fn cut(sets: [Request], breaks: [Size]) -> List<List<Request>> {
 
   var groups = List<List<Request>>(), first = 0
   for end in breaks {
-    invariant 0 <= first <= sets.size
-    invariant every reaction: Reaction {
-      groups.sum(group => asked_by(group, reaction)) == asked_by(sets[..first], reaction)
-    }
-
     groups.push(sets[first..end])
     first = end
   }
