@@ -3,7 +3,7 @@
 ## Open questions
 - **What if the blanks of untested recipes overfill plate 1 by themselves?** The file is refused,
   however many plates it allows, since they may go nowhere else.
-- **What if `all` has only controls above it?** Its line is refused, as it is with no sample above it.
+- **What if `all` has only controls above it?** Its line is refused, as if it had no sample.
 - **Is "the order that they're declared" that of the `sample` lines?** It's taken to be, as it is for
   other samples. The `control` lines only order the controls' wells.
 

@@ -15,6 +15,7 @@ for a wrong command line or an unreadable file, and with 3 if the plan couldn't 
 
 ```
 plate 8 x 12 wells of 200 uL
+plates up to 8                        # optional: from 1 to 50
 pipette P10 from 0.5 uL to 10 uL      # one line for each pipette
 pipette P200 from 10 uL to 200 uL
 tubes of 1.5 mL unusable 10 uL        # the empty tubes that mixes are made in
@@ -22,6 +23,7 @@ spare 5%                              # optional: extra mix, to allow for losses
 
 ingredient water, master-mix, trout-assay, eel-assay
 sample weir, ford have 50 uL unusable 5 uL
+sample fish-dna
 
 recipe qpcr
   master-mix 10 uL
@@ -35,6 +37,7 @@ recipe eel from qpcr
   eel-assay 1 uL
 
 test weir, ford with trout, eel repeats 3    # or: test all with ...
+control fish-dna with trout, eel             # a positive control
 blank water with trout, eel repeats 2        # water takes the sample's place
 ```
 
@@ -48,10 +51,28 @@ blank water with trout, eel repeats 2        # water takes the sample's place
   after it, so that `site#1` and `site #1` are refused and not read as `site`.
 
 Declare a field blank, an extraction blank or a positive control as a `sample`, so that it's handled
-as one.
+as one. Name a positive control on a `control` line, and not on a `test` line. Every `all` then
+leaves it out, it takes a plate's first wells, and it goes in after the other samples. Each of its
+recipes has to be on a `test` line.
 
 In the transfer list, Tip says whether a step takes a new tip or keeps the same one, and Strokes
 says how to split a volume that's too large for one stroke.
+
+## Several plates
+
+Without a `plates` line, a file that overfills one plate is refused. With one, it's spread out, as
+[examples/two-recipes.recipe](examples/two-recipes.recipe) is in
+[its plan](examples/two-recipes.plan).
+
+- A set is one sample's repeats with one recipe, from one `test` line. It's never split.
+- A plate gets all the controls and blanks of the recipes that it tests. Blanks of a recipe that's
+  never tested go on plate 1.
+- A set goes on the current plate if it fits, with the controls and blanks that it brings, and
+  otherwise begins the next. Earlier plates are never topped up.
+- The file is refused if a set wouldn't fit an empty plate, or if it allows too few plates.
+- Each plate has its own mixes, map, steps and tips. Mix numbers run on from plate to plate.
+- One tube of each ingredient and sample serves all the plates, so `have` has to cover them all. A
+  plan of several plates begins with the supplies and tips for the whole survey.
 
 ## Blanks and warnings
 
@@ -59,7 +80,8 @@ A blank only vouches for its own recipe, and for the tubes that it was filled fr
 takes several tubes, a recipe's first sample well in each tube brings along one of that recipe's
 blanks, while any are left. No blank is added or moved on the plate.
 
-Warnings go to standard error. The plan is still printed, and the exit code is 0.
+Warnings go to standard error, once for the file. The plan is still printed, and the exit code
+is 0.
 
 - `sample 'weir' isn't tested`
 - `recipe 'eel' isn't tested`: it has no sample wells, and no other recipe is `from` it.
@@ -73,7 +95,6 @@ Warnings go to standard error. The plan is still printed, and the exit code is 0
 - A tube that's too short for the plan is refused. No mix or spare is given up to fit it.
 - The search for a way to premix an ingredient that's too small to measure stops at one mix, so a
   recipe that needs two is usually refused.
-- A file fills one plate, for now. One that needs more wells is refused.
 - Volumes stay exact to 0.01 µL, whatever a pipette's dial can show.
 - A name can only have a combining mark that forms one letter with the letter before it, so most
   words in Hindi or Thai are refused.
@@ -86,14 +107,18 @@ Proved:
 - A recipe has its own lines, and those of the recipe that it's `from` that they don't replace. Its
   volumes are the ones on those lines, and it comes to exactly the volume after `to`. Once read,
   those lines are only refused if two of them have `to`, or if they can't fill a well.
-- Each sample and blank gets as many wells with each recipe as were asked for, and no other well is
-  assigned. The plate is only called too small if it is.
+- Over all the plates, each sample gets as many wells with each recipe as the `test` lines ask for.
+  Each plate has all the controls and blanks of the recipes that it tests, and plate 1 has the blanks
+  of those that are never tested. No other well is assigned.
+- In a file with no `plates` line, the plate is only called too small if it is.
+- No two plates make a mix with the same number.
 - A tip that has touched a sample makes no other stroke. A tip only goes back to a tube if it has
   touched nothing but that tube's reagent.
 - A sample is only put in the wells that are assigned to it, so never in a blank or a mix.
 - Every ingredient and sample that's drawn from is listed, and its amount under Needed leaves just
   its unusable remainder. One whose volume is given by `have` isn't drawn below that remainder.
-- Each pipette's tip count is the number of tips that its steps use.
+  Both count all the plates together.
+- Each pipette's tip count is the number of tips that its steps use, on each plate and in all.
 - A step's strokes add up to its volume, and each is within its pipette's limits.
 - Every tube of mix that's pipetted into a sample's well and reaches no blank of that recipe is
   found, and no other is. Turning those into warnings is only tested.
@@ -101,7 +126,8 @@ Proved:
 Checked on every run, by replaying the plan before it's printed:
 - Every well ends with exactly its recipe, ingredient by ingredient, and the others stay empty. So a
   well has its own sample and no other, and a blank has none.
-- No mix is drawn below its unusable remainder, and no well or tube of mix overflows.
+- No mix is drawn below its unusable remainder, and no well or tube of mix overflows. A plate is
+  replayed with no mixes to start with, so it uses no other plate's.
 
 It's proved that no plan that breaks those two rules gets past the replay, if each mix is evenly
 mixed when it's drawn from. [src/liquids.stet](src/liquids.stet) states them exactly. That the
@@ -109,7 +135,11 @@ planner's work always passes is only tested. If it didn't, the program would pan
 
 Only tested:
 - Reading the file: its words, numbers and units, which lines are a recipe's own and which are its
-  base's, and which ingredients, samples and recipes each line refers to.
+  base's, and which ingredients, samples and recipes each line refers to. That includes leaving
+  controls out of `all`, and refusing a control that's misused.
+- Which plate each set goes on, that it stays whole, and that a file with a `plates` line is only
+  refused for room if it doesn't fit.
+- The order that samples and controls go in.
 - Where on the plate each well goes, the choice of mixes, the spare, and that a mix is finished
   before it's used.
 - That a recipe is only refused as unmeasurable if no single mix would help it, for recipes of up to
