@@ -1,11 +1,10 @@
 # Notes
 
 ## Open questions
-- **What if the blanks of untested recipes overfill plate 1 by themselves?** The file is refused,
-  however many plates it allows, since they may go nowhere else.
-- **What if `all` has only controls above it?** Its line is refused, as if it had no sample.
-- **Is "the order that they're declared" that of the `sample` lines?** It's taken to be, as it is for
-  other samples. The `control` lines only order the controls' wells.
+- **May a positive control be withdrawn from a plate that still tests its recipe?** A control is a
+  sample, so `withdraw` can name it, but that plate would then break rule 8. The rule is kept, and
+  the file is refused, even if the recipe has another control. If a warning would do, rule 8 has to
+  leave out withdrawn controls.
 
 ## Rules that must always hold
 1. Every well receives exactly its recipe: each ingredient at its volume, and nothing else.
@@ -21,19 +20,25 @@
    could serve two wells. "Too few" is counted over a mix and the mixes inside it.
 8. Every plate can be read alone: it has every control and blank of each recipe that it tests, and
    uses no other plate's mix. No two tubes of mix share a label.
-9. Every set is on exactly one plate, whole. No well is filled but those of the sets, the controls
-   and blanks that they bring, and on plate 1 the blanks of recipes that are never tested.
+9. Every set is on exactly one plate, whole, unless its sample is withdrawn. No well is filled but
+   those of the sets, the controls and blanks that they bring, and on plate 1 the blanks of recipes
+   that no `test` line uses. A withdrawn set still brings its controls and blanks.
+10. Withdrawing a sample never changes the plate, the place or the contents of any other well.
+11. Nothing is drawn from a withdrawn sample, and nothing is put in its wells.
 
 ## Other rules
 - Controls and then sets fill a plate row by row from A1, each in the order of the file, a recipe at
   a time, with repeats next to each other. Blanks take the last wells, in the same order.
-- Blanks of untested recipes get their room first, so plate 1 may have nothing else.
+- Blanks of untested recipes get their room first, so plate 1 may have nothing else. If they
+  overfill it, the file is refused, however many plates it allows.
 - Without `plates`, a file that's too large is refused by its count of wells, with its controls. With
   it, even `plates up to 1`, the first set that fits no plate is reported, or else untested recipes'
   blanks that overfill plate 1, or else the count of plates.
 - Mixes are made first, then the wells get their reagents, then the blanks get their stand-ins, and
-  then the samples go in, one sample at a time, with the controls last.
-- A plate gets the mixes that it would if the file asked for its wells and no others.
+  then the samples go in, one sample at a time, with the controls last. Both go by the order of
+  their `sample` lines.
+- A plate gets the mixes that it would if the file asked for its wells and no others. A withdrawn
+  sample's wells don't count, so a recipe with no well left isn't refused as unmeasurable.
 - Recipes share a mix only for the ingredients that they have at the same volume.
 - A mix is made if it saves transfers, or if an ingredient is too small to measure without it. The
   search is greedy, so it may miss the fewest transfers.
@@ -64,12 +69,16 @@
 - Right below a recipe, a line such as `sample 5uL` that isn't indented is refused, though `5uL`
   could be a name.
 - `all` is the samples that are declared above its line, less any that a `control` line names, above
-  or below. A control that's named on a `test` line is reported at that line.
+  or below. If that leaves none, its line is refused. A control that's named on a `test` line is
+  reported at that line.
+- A name that's twice in one list is refused, on a `withdraw` line too.
+- A control that can't be withdrawn is reported at the first `withdraw` line that names it.
 - A plate has at most 32 rows and 48 columns, a volume is at most 1000 mL, and a spare at most 100%.
 - One mistake is reported at a time, and it needn't be the earliest in the file. All the tubes that
   are short are named together.
 - A recipe with no sample wells gets a warning unless another is `from` it, whether or not it has
-  blanks, and whether or not that other one is tested.
+  blanks, and whether or not that other one is tested. A control's wells are sample wells, so a
+  recipe whose other samples are all withdrawn gets no such warning while it has a control.
 - A recipe with no blank at all gets one warning for that, and none for its tubes.
 - Warnings about samples come first. Those about recipes follow in the order of the `recipe` lines,
   and one recipe's tubes go by their numbers.
