@@ -44,6 +44,8 @@ pub data Experiment {
   samples: List<Stock> = [],
   // The samples that are positive controls.
   controls: Set<Size> = Set(),
+  // The samples that are withdrawn, each with the first line that says so. They stay in `requests`.
+  withdrawn: Map<Size, Int> = Map(),
   recipes: List<Recipe> = [],
   // In the order of the file, which `recipes` needn't be.
   headings: List<Heading> = [],

@@ -46,6 +46,7 @@ pub fn parse(text: Str) -> Experiment {
       :test => parser.read_test(statement.line)
       :blank => parser.read_blank(statement.line)
       :control => parser.read_control(statement.line)
+      :withdraw => parser.read_withdraw(statement.line)
     }
   }
 
@@ -217,6 +218,16 @@ fn Parser.read_control(edit self, take line: Line) {
 fn Parser.read_blank(edit self, take line: Line) {
   stand_ins = @read_list(edit line, :ingredient)
   @read_request(line, :blank, stand_ins.map(ingredient => Subject.blank(ingredient)))
+}
+
+fn Parser.read_withdraw(edit self, take line: Line) {
+  if line.accept("all") {
+    fail line.mistake("a 'withdraw' line names its samples, and can't use 'all'")
+  }
+
+  samples = @read_list(edit line, :sample)
+  line.end()
+  for sample in samples { _ = @experiment.withdrawn.get_or_insert(sample, line.number) }
 }
 
 // A name that's listed twice is refused, since it was probably meant to be another one.

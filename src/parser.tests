@@ -184,3 +184,26 @@ test "a control is a named sample, with a recipe that's tested on another" {
 test "'control' can still be a name" {
   expect mistake_in("  sample 2 uL\nsample control\ntest control with trout") == "no mistake"
 }
+
+test "a sample is withdrawn above or below its test, and naming it again changes nothing" {
+  found = parse_lines("  sample 2 uL\nwithdraw FORD\ntest all with trout\nwithdraw weir, ford")
+  expect found.withdrawn == Map.of_pairs([(1, 9), (0, 11)])
+  expect found.requests[0].subjects == [:sample(0), :sample(1)]
+}
+
+test "a withdraw line names samples that are declared above, and nothing else" {
+  expect mistake_in("withdraw all") == "8: a 'withdraw' line names its samples, and can't use 'all'"
+  expect mistake_in("withdraw water") == "8: 'water' is an ingredient, but a sample is needed here"
+  expect mistake_in("withdraw weir, trout") == "8: 'trout' is a recipe, but a sample is needed here"
+  expect mistake_in("withdraw mill\nsample mill")
+    == "8: 'mill' isn't a sample that's declared above"
+  expect mistake_in("withdraw weir, weir") == "8: 'weir' is listed twice"
+  expect mistake_in("withdraw") == "8: expected a name, but found the end of the line"
+  expect mistake_in("withdraw weir with trout")
+    == "8: expected the end of the line, but found 'with'"
+}
+
+test "'withdraw' can still be a name" {
+  expect mistake_in("  sample 2 uL\nsample withdraw\ntest withdraw with trout\nwithdraw withdraw")
+    == "no mistake"
+}

@@ -13,6 +13,7 @@ import ./tips { Step }
 import ./transfers { Source, Transfer }
 import ./volume
 import ./vouching { TubeUse }
+import ./withdrawal
 
 // All that's done for one plate. It has a tip count for each pipette.
 pub data PlatePlan {
@@ -171,8 +172,9 @@ fn compile_plate(experiment: Experiment, share: Share, edit next_tube: Size) -> 
   claim if succeeds { result.has_sound_tips(experiment) }
   claim if succeeds { result.lists_unvouched_tubes() }
 
-  requests = share.requests()
-  wells = layout.assign(experiment, requests)
+  laid_out = layout.assign(experiment, share.requests())
+  wells = withdrawal.wells_left(experiment, laid_out)
+  requests = withdrawal.requests_left(experiment, share.requests())
   var moves = transfers.list(experiment, wells, batches.fills(experiment, requests, wells))
   next_tube = transfers.number_tubes_from(edit moves, next_tube)
   if not audit.passes(experiment, wells, moves) { panic("the plan failed its own audit") }

@@ -17,6 +17,7 @@ pub type Keyword =
   | blank
   | control
   | plates
+  | withdraw
 
 // A line that begins with a keyword, and the indented lines below it.
 pub data Statement { keyword: Keyword, line: Line, body: List<Line> = [] }

@@ -67,3 +67,11 @@ test "warnings come once for the file, and a tube needs a blank on its own plate
   expect warnings_with_tubes_of(200, lines)
     == ["recipe 'trout' has no blank from mix 2", "recipe 'trout' has no blank from mix 4"]
 }
+
+test "warnings go by the wells that a withdrawal leaves" {
+  lines = "test weir with trout\ntest ford with eel\nwithdraw ford"
+  expect warnings_for("{lines}\nblank water with {each("trout", "trout, eel")}")
+    == ["sample 'ford' isn't tested", "recipe 'eel' isn't tested"]
+  expect warnings_for("{lines}\nsample dna\ncontrol dna with eel\nblank water with trout")
+    == ["sample 'ford' isn't tested", "recipe 'eel' has no blank"]
+}

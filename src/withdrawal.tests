@@ -1,0 +1,76 @@
+import ./examples { experiment_of }
+import ./plan { Plan }
+import ./syntax { Mistake }
+import ./transfers
+
+const recipes: Str = """
+  recipe trout
+    water 5 uL
+    buffer 3 uL
+    enzyme 1 uL
+    sample 2 uL
+  recipe eel from trout
+    probe 1 uL
+  """
+
+// The lines begin at line 14.
+fn plan_for(lines: Str) -> Plan { plan.compile(experiment_of("{recipes}\n{lines}")) }
+
+// Spells each plate with the number of each well's sample. A blank is B.
+fn plates_for(lines: Str) -> List<Text> {
+  plan_for(lines).plates.map(
+    plate => plate.wells
+      .map(well => match well?.subject {
+        some(:sample(sample)) => "{sample}"
+        some(:blank(_)) => "B"
+        none => "-"
+      })
+      .join("")
+  )
+}
+
+test "a withdrawn sample's wells are empty on every plate, and the others stay" {
+  lines = "plates up to 2\nsample dna\ntest all with trout, eel repeats 3\n"
+    + "control dna with trout\nblank water with trout, eel"
+  expect plates_for(lines) == ["2000111B", "000111-B"]
+  expect plates_for("{lines}\nwithdraw weir") == ["2---111B", "---111-B"]
+  expect plates_for("{lines}\nwithdraw weir, ford") == ["2------B", "-------B"]
+}
+
+test "a plate with nothing left is kept, and has no steps" {
+  lines = "plates up to 2\ntest all with trout repeats 5\nwithdraw weir"
+  expect plates_for(lines) == ["--------", "11111---"]
+  expect plan_for(lines).plates[0].steps == []
+  expect plan_for("{lines}, ford").supplies == []
+}
+
+test "withdrawing makes no room" {
+  lines = "test all with trout repeats 5\nwithdraw ford"
+  expect plan_for(lines) fails Mistake { message: "10 wells are needed, but the plate has 8", .. }
+  expect plan_for("{lines}\nplates up to 1") fails Mistake {
+    message: "2 plates are needed, but the file allows 1",
+    ..,
+  }
+}
+
+test "a withdrawn sample isn't a supply, and can't be short" {
+  found = plan_for("sample mill have 0 uL\ntest ford, mill with trout\nwithdraw mill")
+  expect found.supplies.map(supply => supply.stock.name) == ["water", "buffer", "enzyme", "ford"]
+}
+
+test "a recipe with no well left needn't be measurable" {
+  lines = "recipe pike\n  sample 0.1 uL\ntest weir with pike\ntest ford with trout\nwithdraw weir"
+  expect plates_for(lines) == ["-1------"]
+}
+
+test "the mixes are those of a file that never had the sample" {
+  pike = "recipe pike from trout\n  enzyme 2 uL"
+  own = each("test weir with trout repeats 3", "test weir with trout, eel repeats 3")
+  lost = "test ford with {each("eel", "pike", "pike, eel")}\nwithdraw ford"
+  expect mixing("{pike}\n{lost}\n{own}") == mixing("{pike}\n{own}")
+}
+
+fn mixing(lines: Str) -> List<transfers.Transfer> {
+  moves = plan_for(lines).plates[0].steps.map(step => step.transfer)
+  moves.filter(transfer => transfer.to is :mix(_))
+}
