@@ -173,6 +173,7 @@ fn compile_plate(experiment: Experiment, share: Share, edit next_tube: Size) -> 
   claim if succeeds { result.lists_unvouched_tubes() }
 
   laid_out = layout.assign(experiment, share.requests())
+  withdrawal.check_controls(experiment, laid_out)
   wells = withdrawal.wells_left(experiment, laid_out)
   requests = withdrawal.requests_left(experiment, share.requests())
   var moves = transfers.list(experiment, wells, batches.fills(experiment, requests, wells))

@@ -1,6 +1,7 @@
 // Takes the withdrawn samples off a plate, once it has been laid out as if there were none.
 import ./experiment { Experiment, Request, Subject }
 import ./layout { Reaction }
+import ./syntax { Mistake }
 
 fn is_withdrawn(experiment: Experiment, subject: Subject) -> Bool {
   subject is :sample(sample) and experiment.withdrawn.has(sample)
@@ -12,6 +13,34 @@ pub fn wells_left(experiment: Experiment, laid_out: [Reaction?]) -> List<Reactio
     reaction = try well
     if is_withdrawn(experiment, reaction.subject) { none } else { reaction }
   })
+}
+
+// A plate can't be read without the controls of a recipe that it tests. So a control may only be
+// withdrawn along with all the samples that its recipes are tested on.
+pub fn check_controls(experiment: Experiment, laid_out: [Reaction?]) {
+  var tested = Set<Size>()
+  for well in laid_out {
+    if well is some(reaction)
+        and reaction.subject is :sample(sample)
+        and not experiment.controls.has(sample)
+        and not experiment.withdrawn.has(sample) {
+      tested.add(reaction.recipe)
+    }
+  }
+
+  for well in laid_out {
+    if well is some(reaction)
+        and reaction.subject is :sample(sample)
+        and experiment.controls.has(sample)
+        and experiment.withdrawn.get(sample) is some(line)
+        and tested.has(reaction.recipe) {
+      fail Mistake {
+        line,
+        message: "'{experiment.samples[sample].name}' can't be withdrawn, since it's a control for "
+          + "recipe '{experiment.recipes[reaction.recipe].name}', which is still tested",
+      }
+    }
+  }
 }
 
 // The requests that would ask for just the wells that are left. One that has lost all its samples

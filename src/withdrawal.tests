@@ -44,6 +44,30 @@ test "a plate with nothing left is kept, and has no steps" {
   expect plan_for("{lines}, ford").supplies == []
 }
 
+const with_controls: Str = """
+  plates up to 2
+  sample dna, tissue
+  test weir with trout repeats 5
+  test ford with eel repeats 5
+  control dna with trout, eel
+  control tissue with eel
+  """
+
+test "a control can't be withdrawn while any plate tests one of its recipes" {
+  control = each("dna", "tissue")
+  expect plan_for(
+    "{with_controls}\nwithdraw weir\nwithdraw {control}\nwithdraw {control}"
+  ) fails Mistake {
+    line: 21,
+    message: "'{control}' can't be withdrawn, since it's a control for recipe 'eel', which is still tested",
+  }
+}
+
+test "a control can be withdrawn along with its recipes' samples" {
+  expect plates_for("{with_controls}\nwithdraw tissue, ford") == ["200000--", "2-------"]
+  expect plates_for("{with_controls}\nwithdraw dna, weir, ford") == ["--------", "-3------"]
+}
+
 test "withdrawing makes no room" {
   lines = "test all with trout repeats 5\nwithdraw ford"
   expect plan_for(lines) fails Mistake { message: "10 wells are needed, but the plate has 8", .. }
