@@ -27,6 +27,33 @@ done
 expect_plan small-tubes
 test "$(cat err)" = "$examples/small-tubes.recipe: warning: recipe 'trout' has no blank from mix 3"
 
+# Takes an example with a `withdraw` line, and then all its warnings.
+expect_withdrawn() {
+  example=withdrawn/$1
+  shift
+  expect_plan "$example"
+  for warning; do echo "$examples/$example.recipe: warning: $warning"; done | diff - err
+}
+
+expect_withdrawn one-plate "sample 'ford' isn't tested"
+expect_withdrawn short-sample "sample 'weir' isn't tested"
+expect_withdrawn two-recipes "sample 'ford' isn't tested" "sample 'lock' isn't tested"
+expect_withdrawn only-blanks "sample 'mill' isn't tested"
+expect_withdrawn empty-plate "sample 'ford' isn't tested" "recipe 'trout' has no blank"
+expect_withdrawn small-tubes "sample 'weir' isn't tested"
+
+# Takes a change to one of those examples, and the message that it's then refused with.
+expect_refused() {
+  sed "$1" "$examples/withdrawn/one-plate.recipe" > changed
+  expect_exit 1 "$PROGRAM" changed > out
+  test "$(cat out err)" = "$2"
+}
+
+expect_refused 's/3 x 4/2 x 4/; s/withdraw ford/withdraw mill/' \
+  'changed: 11 wells are needed, but the plate has 8'
+expect_refused 's/withdraw ford/withdraw master-mix/' \
+  "changed:15: 'master-mix' is an ingredient, but a sample is needed here"
+
 sed 's/have 50 uL/have 12 uL/' "$examples/survey.recipe" > short
 expect_exit 1 "$PROGRAM" - < short > out
 grep -qF 'weir has 12 µL, but needs 13 µL' err
