@@ -124,3 +124,13 @@ pub fn spread_out(seed: u64) -> Survey {
 
   survey
 }
+
+// A survey on small plates, with some or all of its samples withdrawn, and at times a control.
+pub fn with_withdrawals(seed: u64) -> Survey {
+  var rng = random.new(seed +% 1)
+  Survey {
+    ..spread_out(seed),
+    withdrawn_samples: [pick(edit rng, Sample.all)] + some_of(edit rng, Sample.all, 3),
+    withdrawn_controls: if rng.chance(0.3) { [pick(edit rng, Control.all)] } else { [] },
+  }
+}

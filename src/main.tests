@@ -155,15 +155,29 @@ fn check_survey(survey: Survey) -> Outcome {
     return :mistaken
   }
 
-  plates = plating.plates_of(wanted, survey.plates()) catch expected {
+  filled = plating.plates_of(wanted, survey.plates()) catch expected {
     expect refusal(survey.source()) == expected.message
     return :mistaken
   }
 
-  output = compile(survey.source()) catch mistake {
-    refusals.check(mistake.message, survey.lab(), wanted)
+  withdrawn = survey.withdrawn()
+  plates = filled.map(plate => plating.without(plate, withdrawn))
+  for at, plate in filled {
+    expected = plating.lost_control(plate, withdrawn) else continue
+    message = refusal(survey.source()) else panic("a plate was planned without its control")
+    if message == expected { return :mistaken }
+
+    // The plates are planned in order, so one before this has to be at fault.
+    refusals.check(message, survey.lab(), plates[..at].flat_map(earlier => earlier.values()))
     return :unmeasurable
   }
+
+  output = compile(survey.source()) catch mistake {
+    refusals.check(mistake.message, survey.lab(), plates.flat_map(plate => plate.values()))
+    return :unmeasurable
+  }
+
+  for name in withdrawn { expect output.warnings.has("sample '{name}' isn't tested") }
 
   // What a tube has doesn't change the plan, so the plan without any `have` says what's enough.
   drawn = check_plan(output, survey.lab(), plates)
@@ -230,6 +244,17 @@ test "the same holds for a survey with controls, on small plates" (seed: u64) {
 test "many of those surveys get a plan of several plates" {
   spread = List.filled_by(100, seed => busy_surveys.spread_out(u64(seed)))
   expect spread.count(survey => printed_for(survey.source()).starts_with("ALL PLATES")) > 30
+}
+
+test "the same holds for a survey with withdrawn samples" (seed: u64) {
+  _ = check_survey(busy_surveys.with_withdrawals(seed))
+}
+
+test "many of those surveys get a plan, and some are refused for a control" {
+  printed =
+    List.filled_by(100, seed => printed_for(busy_surveys.with_withdrawals(u64(seed)).source()))
+  expect printed.count(text => text.starts_with("ALL PLATES")) > 30
+  expect printed.count(text => text.contains("can't be withdrawn")) > 3
 }
 
 // Generated surveys are seldom this large or this alike, so they seldom nest mixes or fill tubes.

@@ -50,6 +50,23 @@ pub fn plates_of(wanted: [WantedWell], plates: Plates) -> List<Plate> {
   )
 }
 
+// A plate that's been filled, once the withdrawn samples' wells are left empty.
+pub fn without(take plate: Plate, withdrawn: [Text]) -> Plate {
+  plate.retain((_, well) => not withdrawn.has(well.subject))
+  plate
+}
+
+// The refusal, if withdrawing would leave a plate testing a recipe without one of its controls.
+pub fn lost_control(plate: Plate, withdrawn: [Text]) -> Text? {
+  tested = tested_in(without(plate, withdrawn).values())
+  control = try plate.values().first_where(
+    well => well.set is none and withdrawn.has(well.subject) and tested.has(well.recipe.name)
+  )
+
+  "'{control.subject}' can't be withdrawn, since it's a control for "
+    + "recipe '{control.recipe.name}', which is still tested"
+}
+
 // All the wells of a plate that has these from `test` lines.
 fn wells_with(tests: [WantedWell], wanted: [WantedWell], is_first: Bool) -> List<WantedWell> {
   (here, anywhere) = (tested_in(tests), tested_in(wanted))

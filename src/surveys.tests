@@ -131,6 +131,17 @@ pub data Survey {
   variations: List<Variation>,
   // If it's none, there's one plate of 384 wells.
   other_plates: Plates? = none,
+  // Each has a `withdraw` line. The samples' are above the recipes, and the controls' are below.
+  withdrawn_samples: List<Sample> = [],
+  withdrawn_controls: List<Control> = [],
+}
+
+pub fn Survey.withdrawn(self) -> List<Text> {
+  @withdrawn_samples.map(sample => "{sample.name}") + @withdrawn_control_names()
+}
+
+fn Survey.withdrawn_control_names(self) -> List<Text> {
+  @withdrawn_controls.map(control => "{control.name}").filter(name => @control_names().has(name))
 }
 
 pub fn Survey.plates(self) -> Plates {
@@ -248,6 +259,7 @@ pub fn Survey.source(self, holdings: Map<Text, Int> = Map()) -> Text {
     spare {@spare}%
     {@declare("ingredient", ingredient_names(), holdings)}
     {@declare("sample", @control_names() + sample_names(), holdings)}
+    {@withdrawn_samples.map(sample => "withdraw {sample.name}").join("\n")}
     recipe base
     {text_of(@base_lines())}
     """
@@ -259,6 +271,8 @@ pub fn Survey.source(self, holdings: Map<Text, Int> = Map()) -> Text {
     text.add(text_of(@own_lines(variation)))
     for request in variation.requests { text.add(request.line(follows: at)) }
   }
+
+  for name in @withdrawn_control_names() { text.add("withdraw {name}\n") }
 
   // It's too late to be one of `all`.
   text + "sample late\n"
