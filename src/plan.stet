@@ -18,6 +18,8 @@ import ./withdrawal
 // All that's done for one plate. It has a tip count for each pipette.
 pub data PlatePlan {
   share: ProofOnly<Share>,
+  // The wells before any sample is withdrawn.
+  laid_out: ProofOnly<List<Reaction?>>,
   wells: List<Reaction?>,
   steps: List<Step>,
   tip_counts: List<Int>,
@@ -34,9 +36,24 @@ spec fn moves_of(plates: [PlatePlan]) -> [Transfer] {
   moves_of(plates[..plates.size - 1]) + last.moves()
 }
 
-// Each request of its share gets its wells, and no other well is used.
+// Each request of its share gets its wells, and no other well is used. Only those of the withdrawn
+// samples are then left empty, and never a control's that the plate still needs.
 spec fn PlatePlan.meets_its_share(self, experiment: Experiment) -> Bool {
-  layout.meets_requests(experiment, @share.tests + @share.checks, @wells)
+  layout.meets_requests(experiment, @share.tests + @share.checks, @laid_out)
+    and withdrawal.moves_no_other_well(experiment, @laid_out, @wells)
+    and withdrawal.keeps_controls(experiment, @laid_out)
+}
+
+// No step draws from a withdrawn sample, or goes into a well that was laid out for one.
+spec fn PlatePlan.avoids_withdrawn(self, experiment: Experiment) -> Bool {
+  every step in @steps {
+    (if step.transfer.from is :sample(sample) { not experiment.withdrawn.has(sample) })
+      and if step.transfer.to is :well(well)
+          and @laid_out.get(well) is some(some(reaction))
+          and reaction.subject is :sample(sample) {
+            not experiment.withdrawn.has(sample)
+          }
+  }
 }
 
 // These hold because of the audit, which stops a plan that would break them. A plate starts with no
@@ -113,11 +130,20 @@ pub fn compile(experiment: Experiment) -> Plan {
   claim if succeeds {
     every plate in result.plates {
       plate.meets_its_share(experiment)
+        and plate.avoids_withdrawn(experiment)
         and plate.is_audited(experiment)
         and plate.has_sound_steps(experiment)
         and plate.has_sound_tips(experiment)
         and plate.lists_unvouched_tubes()
     }
+  }
+
+  // The plates are filled by these two calls, which withdrawal.stet proves to ignore `withdraw`.
+  claim if succeeds {
+    result.plates.map(plate => plate.share) == spreading.split(experiment)
+      and every plate in result.plates {
+        plate.laid_out == layout.assign(experiment, plate.share.requests())
+      }
   }
 
   claim if succeeds { numbers_run_on(result.plates) }
@@ -167,6 +193,11 @@ fn compile_plate(experiment: Experiment, share: Share, edit next_tube: Size) -> 
   }
 
   claim if succeeds { result.share == share and result.meets_its_share(experiment) }
+  claim if succeeds {
+    result.laid_out == layout.assign(experiment, share.requests())
+  }
+
+  claim if succeeds { result.avoids_withdrawn(experiment) }
   claim if succeeds { result.is_audited(experiment) }
   claim if succeeds { result.has_sound_steps(experiment) }
   claim if succeeds { result.has_sound_tips(experiment) }
@@ -180,13 +211,28 @@ fn compile_plate(experiment: Experiment, share: Share, edit next_tube: Size) -> 
   next_tube = transfers.number_tubes_from(edit moves, next_tube)
   if not audit.passes(experiment, wells, moves) { panic("the plan failed its own audit") }
 
+  proof empty_wells_get_nothing(experiment, wells, moves)
   steps = tips.assign(moves, experiment.equipment.pipettes) catch e {
     fail unmeasurable(experiment, wells, e.transfer)
   }
 
   tip_counts = tips.count(steps, experiment.equipment.pipettes.size)
   unvouched = vouching.unvouched(wells, moves)
-  PlatePlan { share: proof_only(share), wells, steps, tip_counts, unvouched }
+  PlatePlan {
+    share: proof_only(share),
+    laid_out: proof_only(laid_out),
+    wells,
+    steps,
+    tip_counts,
+    unvouched,
+  }
+}
+
+proof fn empty_wells_get_nothing(experiment: Experiment, wells: [Reaction?], moves: [Transfer]) {
+  require liquids.fills_wells(experiment, wells, moves)
+  claim every transfer in moves {
+    if transfer.to is :well(well) and well < wells.size { wells[well] is not none }
+  }
 }
 
 fn unmeasurable(experiment: Experiment, wells: [Reaction?], transfer: Transfer) -> Mistake {

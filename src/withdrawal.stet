@@ -1,14 +1,57 @@
 // Takes the withdrawn samples off a plate, once it has been laid out as if there were none.
 import ./experiment { Experiment, Request, Subject }
 import ./layout { Reaction }
+import ./spreading
 import ./syntax { Mistake }
 
 fn is_withdrawn(experiment: Experiment, subject: Subject) -> Bool {
   subject is :sample(sample) and experiment.withdrawn.has(sample)
 }
 
+// A withdrawn sample's wells are empty, and every other well is as it was laid out.
+pub spec fn moves_no_other_well(
+  experiment: Experiment,
+  laid_out: [Reaction?],
+  wells: [Reaction?],
+) -> Bool {
+  wells.size == laid_out.size and every at, well in laid_out {
+    if well is some(reaction)
+        and reaction.subject is :sample(sample)
+        and experiment.withdrawn.has(sample) {
+      wells[at] is none
+    } else {
+      wells[at] == well
+    }
+  }
+}
+
+// Whether a well has this recipe, and a sample that's neither a control nor withdrawn.
+spec fn still_tests(experiment: Experiment, laid_out: [Reaction?], recipe: Size) -> Bool {
+  any well in laid_out {
+    well is some(reaction)
+      and reaction.recipe == recipe
+      and reaction.subject is :sample(sample)
+      and not experiment.controls.has(sample)
+      and not experiment.withdrawn.has(sample)
+  }
+}
+
+// No well is emptied of a control whose recipe is still tested on the plate.
+pub spec fn keeps_controls(experiment: Experiment, laid_out: [Reaction?]) -> Bool {
+  every well in laid_out {
+    if well is some(reaction)
+        and reaction.subject is :sample(sample)
+        and experiment.controls.has(sample)
+        and experiment.withdrawn.has(sample) {
+      not still_tests(experiment, laid_out, reaction.recipe)
+    }
+  }
+}
+
 // Empties their wells, and leaves every other where it is.
 pub fn wells_left(experiment: Experiment, laid_out: [Reaction?]) -> List<Reaction?> {
+  claim moves_no_other_well(experiment, laid_out, result)
+
   laid_out.map(well => {
     reaction = try well
     if is_withdrawn(experiment, reaction.subject) { none } else { reaction }
@@ -18,8 +61,14 @@ pub fn wells_left(experiment: Experiment, laid_out: [Reaction?]) -> List<Reactio
 // A plate can't be read without the controls of a recipe that it tests. So a control may only be
 // withdrawn along with all the samples that its recipes are tested on.
 pub fn check_controls(experiment: Experiment, laid_out: [Reaction?]) {
+  claim succeeds == keeps_controls(experiment, laid_out)
+
   var tested = Set<Size>()
-  for well in laid_out {
+  for at, well in laid_out {
+    invariant every recipe: Size {
+      tested.has(recipe) == still_tests(experiment, laid_out[..at], recipe)
+    }
+
     if well is some(reaction)
         and reaction.subject is :sample(sample)
         and not experiment.controls.has(sample)
@@ -52,4 +101,12 @@ pub fn requests_left(experiment: Experiment, take requests: List<Request>) -> Li
 
   requests.retain(request => not request.subjects.is_empty())
   requests
+}
+
+// The plates are filled, or refused for lack of room, as if nothing were withdrawn.
+pub proof fn fills_plates_alike(experiment: Experiment, requests: [Request]) {
+  spec whole = Experiment { ..experiment, withdrawn: Map() }
+  claim (spreading.split(experiment) catch _ { [] }) == (spreading.split(whole) catch _ { [] })
+  claim (layout.assign(experiment, requests) catch _ { [] })
+    == (layout.assign(whole, requests) catch _ { [] })
 }
