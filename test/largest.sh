@@ -63,6 +63,19 @@ grep -qE '^weir +100 +10 +110 ' out
 grep -qE ' s76700 +AF47 ' out
 grep -qE ' mix 50 +AF48 ' out
 
+# Withdraws every other one of those samples, which leaves the rest in their wells.
+sample_steps() { awk '$2 ~ /^s[0-9]*[02468]$/ && $4 == 2 { print $2, $3 } /^PLATE [0-9]/' "$1"; }
+
+{
+  many_samples 76700
+  seq 1 2 76700 | sed 's/^/withdraw s/'
+} | "$PROGRAM" - > halved 2> err
+seq 1 2 76700 | sed "s/.*/-: warning: sample 's&' isn't tested/" | diff - err
+test "$(grep -cE '\bs[0-9]*[13579]\b' halved)" = 0
+sample_steps out > before
+test "$(wc -l < before)" -eq $((38350 + 50))
+sample_steps halved | diff before -
+
 # These are 100 million sets, which have to be counted without being listed.
 {
   many_samples 15360 | sed '/^test/,$d; /weir/d'
