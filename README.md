@@ -39,6 +39,7 @@ recipe eel from qpcr
 test weir, ford with trout, eel repeats 3    # or: test all with ...
 control fish-dna with trout, eel             # a positive control
 blank water with trout, eel repeats 2        # water takes the sample's place
+withdraw ford                                # optional: leaves its wells empty
 ```
 
 - Volumes are in `uL` (or `µL`) or `mL`, and are exact to 0.01 µL.
@@ -74,6 +75,24 @@ Without a `plates` line, a file that overfills one plate is refused. With one, i
 - One tube of each ingredient and sample serves all the plates, so `have` has to cover them all. A
   plan of several plates begins with the supplies and tips for the whole survey.
 
+## Withdrawing a sample
+
+Deleting a sample from the file shifts every well after it. If the plate maps are already in use,
+add a line such as `withdraw ford, mill` instead, as
+[examples/withdrawn/one-plate.recipe](examples/withdrawn/one-plate.recipe) does for
+[its plan](examples/withdrawn/one-plate.plan).
+
+- It names samples that are declared above it, and can't use `all`. It may come more than once,
+  above or below the lines that use them.
+- The plates are filled, or refused for lack of room, as if nothing were withdrawn. Then those
+  samples' wells are left empty, and the map shows `-`.
+- Every other well stays, even if its recipe or its plate has no sample left. A plate with nothing
+  left keeps its number, and is printed with no steps.
+- Mixes, steps, supplies, tips and warnings go by the wells that are left. A withdrawn sample isn't
+  a supply, can't be short, and gets the warning that it isn't tested.
+- A positive control can't be withdrawn while any of its recipes is still on a `test` line with a
+  sample that isn't withdrawn, since that sample's plate couldn't be read without it.
+
 ## Blanks and warnings
 
 A blank only vouches for its own recipe, and for the tubes that it was filled from. So when a mix
@@ -107,9 +126,14 @@ Proved:
 - A recipe has its own lines, and those of the recipe that it's `from` that they don't replace. Its
   volumes are the ones on those lines, and it comes to exactly the volume after `to`. Once read,
   those lines are only refused if two of them have `to`, or if they can't fill a well.
-- Over all the plates, each sample gets as many wells with each recipe as the `test` lines ask for.
-  Each plate has all the controls and blanks of the recipes that it tests, and plate 1 has the blanks
-  of those that are never tested. No other well is assigned.
+- Before any is withdrawn, each sample gets as many wells with each recipe as the `test` lines ask
+  for, over all the plates. Each plate has all the controls and blanks of the recipes that it tests,
+  and plate 1 has the blanks of those that are never tested. No other well is assigned.
+- The plates are laid out, or refused for room, just as if nothing were withdrawn. The withdrawn
+  samples' wells are then unassigned, and every other keeps its plate, place, sample and recipe.
+- No step draws from a withdrawn sample.
+- No plate loses a control of a recipe that it still tests, and a withdrawal is only refused for a
+  control if one would.
 - In a file with no `plates` line, the plate is only called too small if it is.
 - No two plates make a mix with the same number.
 - A tip that has touched a sample makes no other stroke. A tip only goes back to a tube if it has
@@ -125,7 +149,7 @@ Proved:
 
 Checked on every run, by replaying the plan before it's printed:
 - Every well ends with exactly its recipe, ingredient by ingredient, and the others stay empty. So a
-  well has its own sample and no other, and a blank has none.
+  well has its own sample and no other, a blank has none, and a withdrawn sample's wells get nothing.
 - No mix is drawn below its unusable remainder, and no well or tube of mix overflows. A plate is
   replayed with no mixes to start with, so it uses no other plate's.
 
@@ -141,7 +165,7 @@ Only tested:
   refused for room if it doesn't fit.
 - The order that samples and controls go in.
 - Where on the plate each well goes, the choice of mixes, the spare, and that a mix is finished
-  before it's used.
+  before it's used. That includes choosing the mixes from just the wells that a withdrawal leaves.
 - That a recipe is only refused as unmeasurable if no single mix would help it, for recipes of up to
   six ingredients, and that the message blames the right one. NOTES.md says how far the search goes.
 - Which tube each blank is filled from, and that a tube only goes without one if there are too few,
