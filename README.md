@@ -120,28 +120,30 @@ is 0.
 
 ## What's proved, and what isn't
 
-The proofs begin once the file's words have been read, and end before the plan is printed.
+The proofs begin once the file's words have been read, and end before the plan is printed. They say
+what's true of any plan that's made. That a workable file gets a plan is only tested, though some of
+the reasons for refusing one are proved below.
 
 Proved:
 - A recipe has its own lines, and those of the recipe that it's `from` that they don't replace. Its
-  volumes are the ones on those lines, and it comes to exactly the volume after `to`. Once read,
-  those lines are only refused if two of them have `to`, or if they can't fill a well.
-- Before any is withdrawn, each sample gets as many wells with each recipe as the `test` lines ask
-  for, over all the plates. Each plate has all the controls and blanks of the recipes that it tests,
-  and plate 1 has the blanks of those that are never tested. No other well is assigned.
+  volumes are the ones on those lines, and it comes to exactly the volume after `to`. It isn't
+  refused for its size if it has some sample, and fits both that volume and a well.
+- As the plates are first laid out, each sample has as many wells with each recipe as the `test`
+  lines ask for. Each plate has all the controls and blanks of the recipes that it tests, and
+  plate 1 has the blanks of those that are never tested. No other well is assigned.
 - The plates are laid out, or refused for room, just as if nothing were withdrawn. The withdrawn
   samples' wells are then unassigned, and every other keeps its plate, place, sample and recipe.
 - No step draws from a withdrawn sample.
-- No plate loses a control of a recipe that it still tests, and a withdrawal is only refused for a
-  control if one would.
-- In a file with no `plates` line, the plate is only called too small if it is.
+- No plate loses a control of a recipe that it still tests. You're only told that a control can't be
+  withdrawn if some plate still needs it.
+- In a file with no `plates` line, the plate is only called too small if it is, counting the
+  withdrawn samples' wells.
 - No two plates make a mix with the same number.
 - A tip that has touched a sample makes no other stroke. A tip only goes back to a tube if it has
   touched nothing but that tube's reagent.
 - A sample is only put in the wells that are assigned to it, so never in a blank or a mix.
-- Every ingredient and sample that's drawn from is listed, and its amount under Needed leaves just
-  its unusable remainder. One whose volume is given by `have` isn't drawn below that remainder.
-  Both count all the plates together.
+- Every ingredient and sample that's drawn from is listed under SUPPLIES. Needed is what all the
+  plates draw from it, plus its unusable remainder, and is never more than its `have`.
 - Each pipette's tip count is the number of tips that its steps use, on each plate and in all.
 - A step's strokes add up to its volume, and each is within its pipette's limits.
 - Every tube of mix that's pipetted into a sample's well and reaches no blank of that recipe is
@@ -165,7 +167,9 @@ Only tested:
   refused for room if it doesn't fit.
 - The order that samples and controls go in.
 - Where on the plate each well goes, the choice of mixes, the spare, and that a mix is finished
-  before it's used. That includes choosing the mixes from just the wells that a withdrawal leaves.
+  before it's used. That includes choosing the mixes afresh from the wells that a withdrawal leaves.
+  The new mixes can need more of an ingredient, or miss a way to premix one, so withdrawing a sample
+  can occasionally get a file refused.
 - That a recipe is only refused as unmeasurable if no single mix would help it, for recipes of up to
   six ingredients, and that the message blames the right one. NOTES.md says how far the search goes.
 - Which tube each blank is filled from, and that a tube only goes without one if there are too few,
