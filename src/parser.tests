@@ -148,6 +148,11 @@ test "a recipe's line that isn't indented doesn't declare a sample" {
   ) == "11: this looks like a line of the recipe above, but it isn't indented"
 }
 
+test "a line of a recipe that's commented out doesn't join the recipe above" {
+  expect mistake_in("  sample 2 uL\n# recipe eel from trout\n  probe 2 uL\ntest all with trout")
+    == "10: only a recipe's lines are indented"
+}
+
 test "a sample that has nothing to top up isn't called missing" {
   expect mistake_in("  water 20 uL\n  sample to 20 uL\ntest all with trout")
     == "7: recipe 'trout' leaves no room for its sample in 20 µL"

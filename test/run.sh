@@ -19,7 +19,7 @@ expect_plan() {
   diff "$examples/$1.plan" out
 }
 
-for example in survey control two-plates two-recipes; do
+for example in survey comments control two-plates two-recipes; do
   expect_plan $example
   test ! -s err
 done
@@ -42,17 +42,18 @@ expect_withdrawn only-blanks "sample 'mill' isn't tested"
 expect_withdrawn empty-plate "sample 'ford' isn't tested" "recipe 'trout' has no blank"
 expect_withdrawn small-tubes "sample 'weir' isn't tested"
 
-# Takes a change to one of those examples, and the message that it's then refused with.
+# Takes an example, a change to it, and the message that it's then refused with.
 expect_refused() {
-  sed "$1" "$examples/withdrawn/one-plate.recipe" > changed
+  sed "$2" "$examples/$1.recipe" > changed
   expect_exit 1 "$PROGRAM" changed > out
-  test "$(cat out err)" = "$2"
+  test "$(cat out err)" = "$3"
 }
 
-expect_refused 's/3 x 4/2 x 4/; s/withdraw ford/withdraw mill/' \
+expect_refused withdrawn/one-plate 's/3 x 4/2 x 4/; s/withdraw ford/withdraw mill/' \
   'changed: 11 wells are needed, but the plate has 8'
-expect_refused 's/withdraw ford/withdraw master-mix/' \
+expect_refused withdrawn/one-plate 's/withdraw ford/withdraw master-mix/' \
   "changed:15: 'master-mix' is an ingredient, but a sample is needed here"
+expect_refused comments 's/^#   eel/  eel/' "changed:15: only a recipe's lines are indented"
 
 sed 's/have 50 uL/have 12 uL/' "$examples/survey.recipe" > short
 expect_exit 1 "$PROGRAM" - < short > out
