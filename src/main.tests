@@ -306,3 +306,15 @@ test "a recipe's line that has lost its indent is refused at that line" (seed: u
     expect printed_for(slipped.join("\n")).starts_with("{at + 1}: ")
   }
 }
+
+test "no line finds another recipe when its own heading is commented out" (seed: u64) {
+  lines = busy_surveys.from_seed(seed).source().lines().map(line => Text(line))
+  for at, line in lines {
+    if not (line.starts_with("recipe ") and lines[at + 1].starts_with(" ")) { continue }
+    for signs in ["#", "# ", "## ", "# # ", "#\t", "#\u{a0}"] {
+      var slipped = copy lines
+      slipped[at] = "{signs}{line}"
+      expect printed_for(slipped.join("\n")) == "{at + 2}: only a recipe's lines are indented"
+    }
+  }
+}
