@@ -67,7 +67,7 @@
   `+`. No ingredient, sample or recipe can be called `all`, `blank` or `sample`.
 - Any of Unicode's line breaks ends a line, such as a lone CR or U+2028.
 - Right below a recipe, a line such as `sample 5uL` that isn't indented is refused, though `5uL`
-  could be a name.
+  could be a name. That holds below a commented-out heading that ends the recipe, too.
 - `all` is the samples that are declared above its line, less any that a `control` line names, above
   or below. If that leaves none, its line is refused. A control that's named on a `test` line is
   reported at that line.

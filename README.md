@@ -50,6 +50,10 @@ withdraw ford                                # optional: leaves its wells empty
 - Declare a name above the lines that use it. Only a recipe's lines are indented.
 - `#` begins a comment. After other words it needs a space before it, and can't have a digit right
   after it, so that `site#1` and `site #1` are refused and not read as `site`.
+- A comment line that isn't indented, and whose first word after any `#` signs and spaces is exactly
+  `recipe`, ends the recipe above it. So if you comment out a heading and leave one of its lines,
+  that line is refused. No other comment does this, such as `# Recipe`, `# recipe:`, `# old recipe`
+  or an indented one. If you hide a heading like that, or delete it, its lines join the recipe above.
 
 Declare a field blank, an extraction blank or a positive control as a `sample`, so that it's handled
 as one. Name a positive control on a `control` line, and not on a `test` line. Every `all` then

@@ -26,30 +26,41 @@ pub data Statement { keyword: Keyword, line: Line, body: List<Line> = [] }
 pub type Line { pub readonly number: Int, words: List<Text>, at: Size = 0 }
 
 pub fn statements(text: Str) -> List<Statement> {
-  var found = List<Statement>()
+  var found = List<Statement>(), is_in_recipe = false
   for at, source in with_plain_line_breaks(text.trim_prefix("\u{feff}")).lines() {
+    if is_commented_out_heading(source) { is_in_recipe = false }
+
     code = without_comment(source, number: at + 1)
     words = unicode.words(code.replace(",", " , ")).map(word => copy word)
     var line = Line { number: at + 1, words }
     if line.is_done() { continue }
 
-    follows_recipe = found.last()?.keyword == :recipe
     if code.chars.first() is some(first) and first.is_space() {
-      if not follows_recipe { fail line.mistake("only a recipe's lines are indented") }
+      if not is_in_recipe { fail line.mistake("only a recipe's lines are indented") }
       found[found.size - 1].body.push(line)
     } else {
       keyword = line.keyword()
 
       // 5uL is a name too, so `sample 5uL` would otherwise declare a sample.
+      follows_recipe = found.last()?.keyword == :recipe
       if follows_recipe and keyword == :sample and has_only_a_volume_left(line) {
         fail line.mistake("this looks like a line of the recipe above, but it isn't indented")
       }
 
       found.push(Statement { keyword, line })
+      is_in_recipe = keyword == :recipe
     }
   }
 
   found
+}
+
+fn is_commented_out_heading(source: Str) -> Bool {
+  if not source.starts_with("#") { return false }
+
+  var comment = source
+  while comment.strip_prefix("#") is some(rest) { comment = unicode.trim(rest) }
+  unicode.words(comment).first() == "recipe"
 }
 
 fn has_only_a_volume_left(take line: Line) -> Bool {

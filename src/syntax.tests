@@ -23,6 +23,28 @@ test "only a recipe has indented lines" {
   expect statements("recipe a\nwater 2 uL") fails Mistake { line: 2, .. }
 }
 
+test "a heading that's commented out ends the recipe above, and the next heading begins one" {
+  above = "recipe a\n  water\n{each("#recipe", "# recipe as in the kit")}\n\n#  dye\n  # note"
+  expect statements("{above}\n  probe") fails Mistake { line: 7, .. }
+  expect statements("{above}\nrecipe b\n  probe").map(recipe => recipe.body.size) == [1, 1]
+}
+
+test "no other comment ends a recipe" {
+  comment = each(
+    "  # recipe b",
+    "# Recipe b",
+    "# recipes",
+    "# recipe: b",
+    "# recipe, b",
+    "# recipe#2",
+    "# the recipe",
+    "#  dye 1 uL",
+    "# #",
+  )
+
+  expect statements("recipe a # recipe b\n  water\n{comment}\n  probe")[0].body.size == 2
+}
+
 test "a name may look like a volume, where it can't be a recipe's line" {
   source = each("recipe a\nrecipe 20uL", "recipe a\nsample 5mL, 50mL", "sample a\nsample 5mL")
   expect statements(source).size == 2
