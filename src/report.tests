@@ -41,3 +41,13 @@ test "the supplies say how much each tube has to start with" {
     mill        2        10      12    50
     """)
 }
+
+test "the blanks are covered before the control, on a plate with no other sample" {
+  printed = report_of(
+    "recipe trout\n  sample 2 uL\ntest weir with trout\ncontrol ford with trout\n"
+      + "blank water with trout\nwithdraw weir"
+  )
+
+  expect printed.lines().filter(line => line.starts_with("Cover"))
+    == ["Cover any blanks and put the reagents away. Then add the controls."]
+}

@@ -39,6 +39,7 @@ expect_withdrawn one-plate "sample 'ford' isn't tested"
 expect_withdrawn short-sample "sample 'weir' isn't tested"
 expect_withdrawn two-recipes "sample 'ford' isn't tested" "sample 'lock' isn't tested"
 expect_withdrawn only-blanks "sample 'mill' isn't tested"
+expect_withdrawn only-control "sample 'mill' isn't tested"
 expect_withdrawn empty-plate "sample 'ford' isn't tested" "recipe 'trout' has no blank"
 expect_withdrawn small-tubes "sample 'weir' isn't tested"
 
