@@ -33,6 +33,8 @@ pub data Bench {
   tips_taken: Map<Text, Int> = Map(),
   // The mixes that have been started, with the volumes that their instructions promised.
   promised: Map<Text, Int> = Map(),
+  // Whether this plate's blanks have been covered, and the reagents put away.
+  is_cleared: Bool = false,
   // The position of the last sample that went in.
   last_sample: Int = 0,
   // How much has been taken from each ingredient and sample, on this plate and those before it.
@@ -156,6 +158,8 @@ fn Bench.fill_plate(edit self, page: Str, lab: Lab) {
 
     if @promised.get(being_made) is some(level) { expect @vessels[being_made].level == level }
 
+    if line.starts_with("Cover any blanks and put the reagents away.") { @is_cleared = true }
+
     being_made = ""
     if line.words().list() is ["Make", amount, "µL", "of", "mix", number, ..] {
       being_made = "mix {number}"
@@ -175,6 +179,8 @@ fn Bench.do_step(edit self, step: [Str], being_made: Str, lab: Lab) {
   expect from != being_made
     and (to == being_made or (being_made == "" and not to.starts_with("mix")))
 
+  // No sample or control is drawn until the bench is cleared, and no reagent afterward.
+  expect lab.samples.has(from) == @is_cleared
   if lab.samples.find(from) is some(sample) { expect replace(edit @last_sample, sample) <= sample }
 
   var strokes = List<Int>()
