@@ -25,6 +25,8 @@
    that no `test` line uses. A withdrawn set still brings its controls and blanks.
 10. Withdrawing a sample never changes the plate, the place or the contents of any other well.
 11. Nothing is drawn from a withdrawn sample, and nothing is put in its wells.
+12. On every plate, the steps say to cover the blanks and put the reagents away before any sample or
+    control is drawn.
 
 ## Other rules
 - Controls and then sets fill a plate row by row from A1, each in the order of the file, a recipe at

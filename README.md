@@ -169,7 +169,8 @@ Only tested:
   controls out of `all`, and refusing a control that's misused.
 - Which plate each set goes on, that it stays whole, and that a file with a `plates` line is only
   refused for room if it doesn't fit.
-- The order that samples and controls go in.
+- The order that samples and controls go in, and that every plate's steps say to cover the blanks
+  and put the reagents away before the first of them.
 - Where on the plate each well goes, the choice of mixes, the spare, and that a mix is finished
   before it's used. That includes choosing the mixes afresh from the wells that a withdrawal leaves.
   The new mixes can need more of an ingredient, or miss a way to premix one, so withdrawing a sample

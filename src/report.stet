@@ -67,7 +67,9 @@ fn stage_of(experiment: Experiment, transfer: Transfer) -> Stage {
   }
 }
 
-fn instruction(stage: Stage, steps: [Step]) -> Text {
+const clear_the_bench: Str = "Cover any blanks and put the reagents away."
+
+fn instruction(stage: Stage, previous: Stage?, steps: [Step]) -> Text {
   match stage {
     :mix(tube) => {
       made =
@@ -75,8 +77,9 @@ fn instruction(stage: Stage, steps: [Step]) -> Text {
       "Make {volume.show(made)} of {plan.mix_name(tube)} in an empty tube, and vortex it at the end."
     }
     :reagents => "Put the reagents in the wells."
-    :samples => "Cover any blanks and put the reagents away. Then add the samples."
-    :controls => "Cover the samples' wells. Then add the controls."
+    :samples => "{clear_the_bench} Then add the samples."
+    :controls if previous == :samples => "Cover the samples' wells. Then add the controls."
+    :controls => "{clear_the_bench} Then add the controls."
   }
 }
 
@@ -97,11 +100,12 @@ fn transfer_list(experiment: Experiment, steps: [Step]) -> Text {
   // All the stages are formatted as one table, so that their columns line up.
   formatted = unicode.format_table(rows, [:right, :left, :left, :right])
   lines = formatted.lines()
-  var list = "{lines[0]}\n"
+  var list = "{lines[0]}\n", previous: Stage? = none
   for at, step in steps {
     stage = stage_of(experiment, step.transfer)
-    if at == 0 or stage != stage_of(experiment, steps[at - 1].transfer) {
-      list.add("\n{instruction(stage, steps)}\n")
+    if stage != previous {
+      list.add("\n{instruction(stage, previous, steps)}\n")
+      previous = stage
     }
 
     list.add("{lines[at + 1]}\n")
