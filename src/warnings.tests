@@ -75,3 +75,9 @@ test "warnings go by the wells that a withdrawal leaves" {
   expect warnings_for("{lines}\nsample dna\ncontrol dna with eel\nblank water with trout")
     == ["sample 'ford' isn't tested", "recipe 'eel' has no blank"]
 }
+
+test "a sample that's declared between two 'test all' lines is pointed out" {
+  expect warnings_for(
+    "test all with trout\nsample mill\ntest all with eel\nblank water with trout, eel"
+  ) == ["sample 'mill' is declared below 'test all', and isn't tested with 'trout'"]
+}

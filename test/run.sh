@@ -27,6 +27,10 @@ done
 expect_plan small-tubes
 test "$(cat err)" = "$examples/small-tubes.recipe: warning: recipe 'trout' has no blank from mix 3"
 
+expect_plan late-sample
+missed="sample 'mill' is declared below 'test all', and isn't tested with 'trout'"
+test "$(cat err)" = "$examples/late-sample.recipe: warning: $missed"
+
 # Takes an example with a `withdraw` line, and then all its warnings.
 expect_withdrawn() {
   example=withdrawn/$1
