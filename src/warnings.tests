@@ -1,7 +1,9 @@
+import random
 import ./examples { experiment_of, usual_equipment }
 
-fn warnings_for(requests: Str) -> List<Text> {
-  experiment = experiment_of("recipe trout\n  sample 2 uL\nrecipe eel from trout\n{requests}")
+fn warnings_for(requests: Str, plate: Str = "2 x 4") -> List<Text> {
+  lines = "recipe trout\n  sample 2 uL\nrecipe eel from trout\n{requests}"
+  experiment = experiment_of(lines, usual_equipment.replace("2 x 4", plate))
   find(experiment, plan.compile(experiment))
 }
 
@@ -80,4 +82,57 @@ test "a sample that's declared between two 'test all' lines is pointed out" {
   expect warnings_for(
     "test all with trout\nsample mill\ntest all with eel\nblank water with trout, eel"
   ) == ["sample 'mill' is declared below 'test all', and isn't tested with 'trout'"]
+}
+
+// What a file's lines have said about a sample. `above` has the recipes of the `test all` lines
+// that came before it.
+data Declared { name: Text, above: Set<Text> = Set(), tested: Set<Text> = Set() }
+
+test "no sample misses a test silently, whatever the order of the lines" (seed: u64) {
+  var rng = random.new(seed)
+  var samples: List<Declared> = [Declared { name: "weir" }, Declared { name: "ford" }]
+  var lines = "plates up to 50\nrecipe pike from trout\n", for_all = Set<Text>()
+  recipes: List<Text> = ["trout", "eel", "pike"]
+  for at in 0..10 {
+    count = rng.between(1, 2)
+    named = rng.sample(recipes, count)
+    if at > 0 and rng.chance(0.4) {
+      lines.add("sample s{at}\n")
+      samples.push(Declared { name: "s{at}", above: for_all })
+    } else if rng.chance(0.5) {
+      lines.add("test all with {named.join(", ")}\n")
+      for_all.extend(named)
+      for edit sample in samples { sample.tested.extend(named) }
+    } else {
+      edit sample = samples[rng.below(samples.size)]
+      lines.add("test {sample.name} with {named.join(", ")}\n")
+      sample.tested.extend(named)
+
+      // A control is never among `all`, so it misses nothing.
+      if rng.chance(0.2) {
+        lines.add("sample dna{at}\ncontrol dna{at} with {named[0]}\n")
+      }
+    }
+  }
+
+  var expected = List<Text>()
+  for sample in samples {
+    is_withdrawn = rng.chance(0.1)
+    if is_withdrawn { lines.add("withdraw {sample.name}\n") }
+    if is_withdrawn or sample.tested.is_empty() {
+      expected.push("sample '{sample.name}' isn't tested")
+      continue
+    }
+
+    for missed in recipes.filter(
+      recipe => sample.above.has(recipe) and not sample.tested.has(recipe)
+    ) {
+      expected.push(
+        "sample '{sample.name}' is declared below 'test all', and isn't tested with '{missed}'"
+      )
+    }
+  }
+
+  expect warnings_for(lines, plate: "3 x 4").filter(warning => warning.starts_with("sample"))
+    == expected
 }
