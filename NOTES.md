@@ -82,6 +82,7 @@
   blanks, and whether or not that other one is tested. A control's wells are sample wells, so a
   recipe whose other samples are all withdrawn gets no such warning while it has a control.
 - A recipe with no blank at all gets one warning for that, and none for its tubes.
-- Warnings about samples come first. Those about recipes follow in the order of the `recipe` lines,
-  and one recipe's tubes go by their numbers.
+- Warnings about samples come first, in the order that they're declared, and one sample's go by the
+  `recipe` lines. Those about recipes follow in the order of those lines, and one recipe's tubes go
+  by their numbers.
 - A plate map that's wider than 100 characters is cut between columns.

@@ -107,6 +107,9 @@ Warnings go to standard error, once for the file. The plan is still printed, and
 is 0.
 
 - `sample 'weir' isn't tested`
+- `sample 'mill' is declared below 'test all', and isn't tested with 'trout'`: `all` only covers the
+  samples above it, and no other line gives mill a trout well. It isn't said of a control, or of a
+  sample that isn't tested at all.
 - `recipe 'eel' isn't tested`: it has no sample wells, and no other recipe is `from` it.
 - `recipe 'trout' has no blank`
 - `recipe 'trout' has no blank from mix 3`: that tube is pipetted into a sample's well of the recipe,

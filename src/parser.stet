@@ -96,10 +96,12 @@ fn check_controlled_recipes(experiment: Experiment) {
 }
 
 fn Parser.headings(self) -> List<Heading> {
+  for_all = recipes_in(@experiment.requests.filter(request => @lines_with_all.has(request.line)))
   List.filled_by(@drafts.size, draft => Heading {
     name: @drafts[draft].name,
     recipe: @used_drafts.get(draft),
     is_base: @bases.has(draft),
+    is_for_all: @used_drafts.get(draft) is some(recipe) and for_all.has(recipe),
   })
 }
 
