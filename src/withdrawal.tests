@@ -1,4 +1,5 @@
 import ./examples { experiment_of }
+import ./parser
 import ./plan { Plan }
 import ./syntax { Mistake }
 import ./transfers
@@ -97,4 +98,57 @@ test "the mixes are those of a file that never had the sample" {
 fn mixing(lines: Str) -> List<transfers.Transfer> {
   moves = plan_for(lines).plates[0].steps.map(step => step.transfer)
   moves.filter(transfer => transfer.to is :mix(_))
+}
+
+// A mix that has the dye takes 20 portions, however few wells it's for.
+fn dyed_plan(assay: Str, lines: Str) -> Plan {
+  plan.compile(parser.parse("""
+    plate 5 x 8 wells of 200 uL
+    pipette P20 from 2 uL to 20 uL
+    pipette P200 from 20 uL to 200 uL
+    tubes of 500 uL unusable 10 uL
+    ingredient trout-assay {assay}
+    ingredient water, master-mix, dye, eel-assay
+    sample weir, ford, mill
+    recipe qpcr
+      master-mix 10 uL
+      dye 0.1 uL
+      sample 2 uL
+      water to 20 uL
+    recipe trout from qpcr
+      trout-assay 1 uL
+    recipe eel from qpcr
+      eel-assay 1 uL
+    {lines}
+    """))
+}
+
+test "a tube that had enough still has, once a sample is withdrawn" {
+  lines = "test all with trout repeats 3\ntest ford with eel repeats 3\nblank water with trout"
+  expect dyed_plan("have 25 uL", "{lines}\n{each("", "withdraw ford")}").supplies[0].needed == 21
+}
+
+// Trout needs two mixes, which are only found while eel shares the first.
+fn two_mix_plan(lines: Str) -> Plan {
+  plan.compile(
+    experiment_of(
+      """
+        recipe eel
+          probe 0.1 uL
+          buffer 2 uL
+          sample 2 uL
+        recipe trout from eel
+          primer 1.5 uL
+          enzyme 1.5 uL
+        test weir with trout
+        test ford with eel repeats 3
+        {lines}
+        """,
+      "plate 1 x 4 wells of 20 uL\npipette P20 from 2 uL to 20 uL\ntubes of 50 uL unusable 0 uL",
+    )
+  )
+}
+
+test "a recipe that could be measured still can, once a sample is withdrawn" {
+  expect two_mix_plan(each("", "withdraw ford")) succeeds
 }

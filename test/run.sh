@@ -46,6 +46,8 @@ expect_withdrawn only-blanks "sample 'mill' isn't tested"
 expect_withdrawn only-control "sample 'mill' isn't tested"
 expect_withdrawn empty-plate "sample 'ford' isn't tested" "recipe 'trout' has no blank"
 expect_withdrawn small-tubes "sample 'weir' isn't tested"
+expect_withdrawn short-assay "sample 'ford' isn't tested" "recipe 'eel' isn't tested"
+expect_withdrawn short-assay-two-plates "sample 'ford' isn't tested" "recipe 'eel' has no blank"
 
 # Takes an example, a change to it, and the message that it's then refused with.
 expect_refused() {
@@ -59,6 +61,9 @@ expect_refused withdrawn/one-plate 's/3 x 4/2 x 4/; s/withdraw ford/withdraw mil
 expect_refused withdrawn/one-plate 's/withdraw ford/withdraw master-mix/' \
   "changed:15: 'master-mix' is an ingredient, but a sample is needed here"
 expect_refused comments 's/^#   eel/  eel/' "changed:15: only a recipe's lines are indented"
+expect_refused withdrawn/short-assay 's/have 25/have 20/' \
+  "changed: there isn't enough in these tubes:
+  trout-assay has 20 µL, but needs 30 µL (20 µL drawn, 10 µL unusable)"
 
 sed 's/have 50 uL/have 12 uL/' "$examples/survey.recipe" > short
 expect_exit 1 "$PROGRAM" - < short > out

@@ -1,0 +1,22 @@
+plate 3 x 5 wells of 200 uL
+plates up to 2
+pipette P20 from 2 uL to 20 uL
+pipette P200 from 20 uL to 200 uL
+tubes of 500 uL unusable 10 uL
+ingredient water, master-mix, dye, eel-assay
+ingredient trout-assay have 25 uL
+sample weir, ford, mill
+recipe qpcr
+  master-mix 10 uL
+  dye 0.1 uL
+  sample 2 uL
+  water to 20 uL
+recipe trout from qpcr
+  trout-assay 1 uL
+recipe eel from qpcr
+  eel-assay 1 uL
+test all with trout repeats 3
+test ford with eel repeats 3
+test mill with eel repeats 3
+blank water with trout
+withdraw ford
