@@ -100,11 +100,20 @@ pub fn filled_from(report: Str, tube: Str) -> List<Text> {
   steps.filter(step => step.get(1) == tube).map(step => Text(step[2]))
 }
 
+fn supply_lines(report: Str) -> List<List<Str>> {
+  section(report, "SUPPLIES (µL)\n", "\n\n")[1..].map(line => cells(line))
+}
+
+// What a plan says that it draws from each ingredient and sample.
+pub fn drawn_by(report: Str) -> Map<Text, Int> {
+  Map.of(supply_lines(report), supply => (Text(supply[0]), hundredths(supply[1])))
+}
+
 // Starts each tube with what it has, or else with no more than the plan says that it needs, and
 // follows the steps. Returns the bench as each plate leaves it.
 pub fn follow(report: Str, lab: Lab) -> List<Bench> {
   var bench = Bench {}
-  supplies = section(report, "SUPPLIES (µL)\n", "\n\n")[1..].map(line => cells(line))
+  supplies = supply_lines(report)
   for supply in supplies {
     [name, _, _, needed, _] = supply else panic("not a supply")
     level = lab.stocks[name].has else hundredths(needed)

@@ -134,3 +134,32 @@ pub fn with_withdrawals(seed: u64) -> Survey {
     withdrawn_controls: if rng.chance(0.3) { [pick(edit rng, Control.all)] } else { [] },
   }
 }
+
+// Its recipes are much alike, and some are only tested on the sample that's withdrawn. So the wells
+// that are left often call for other mixes, which may be worse.
+pub fn swayed_by_one_sample(seed: u64) -> Survey {
+  var rng = random.new(seed)
+  variations = List.filled_by(rng.between(2, 4), _ => {
+    subjects = pick(edit rng, [Subjects.all, :samples(:weir, [])])
+    var requests: List<Request> = [Request { subjects, repeats: rng.between(2, 5) }]
+    if rng.chance(0.8) {
+      requests.push(Request { subjects: :blanks(:water, []), repeats: 1 })
+    }
+
+    Variation {
+      follows_last: rng.chance(0.5),
+      changes: doses(edit rng, 1),
+      sample: :usual,
+      requests,
+    }
+  })
+
+  Survey {
+    kit: if rng.chance(0.5) { :small_tubes } else { pick(edit rng, Kit.all) },
+    spare: pick(edit rng, [0, 5, 30]),
+    base: [(Ingredient.water, Measure.usual), (:dye, :tiny)] + doses(edit rng, 2),
+    variations,
+    other_plates: Plates { rows: rng.between(2, 6), columns: 8, allowed: 50 },
+    withdrawn_samples: [:weir],
+  }
+}

@@ -257,6 +257,24 @@ test "many of those surveys get a plan, and some are refused for a control" {
   expect printed.count(text => text.contains("can't be withdrawn")) > 3
 }
 
+// Compares a survey's plan with the one that it had before its samples were withdrawn.
+fn check_costs_nothing(survey: Survey) {
+  earlier = compile(survey.without_withdraw_lines().source()) catch _ { return }
+  (later, lab) = (compile(survey.source()), survey.lab())
+  before = bench.drawn_by(earlier.report)
+  for name, drawn in bench.drawn_by(later.report) { expect drawn <= before[name] }
+
+  just_enough = Map.of_pairs(before.map((name, drawn) => (name, drawn + lab.stocks[name].unusable)))
+  expect refusal(survey.source(just_enough)) is none
+}
+
+// Few withdrawals lead to worse mixes, so each run tries several.
+test "a withdrawal leaves a working survey no worse off" (seed: u64) {
+  for next in 0..5 {
+    check_costs_nothing(busy_surveys.swayed_by_one_sample(seed *% 5 +% u64(next)))
+  }
+}
+
 // Generated surveys are seldom this large or this alike, so they seldom nest mixes or fill tubes.
 test "the same holds for a full plate of nested mixes, with each kit" {
   requests: List<Request> = [

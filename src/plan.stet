@@ -186,6 +186,31 @@ pub fn compile(experiment: Experiment) -> Plan {
   Plan { plates, supplies: supplies.list(experiment, moves), tip_counts }
 }
 
+// Withdrawing samples that aren't controls never gets a working file refused. No withdrawal makes
+// one need more of an ingredient.
+pub proof fn withdrawing_costs_nothing(experiment: Experiment) {
+  spec whole = Experiment { ..experiment, withdrawn: Map() }
+  claim if gets_a_plan(whole) and not gets_a_plan(experiment) {
+    any sample: Size {
+      experiment.withdrawn.has(sample) and experiment.controls.has(sample)
+    }
+  }
+
+  claim draws_no_more(experiment, compile(experiment), compile(whole)) catch _ { true }
+}
+
+fn gets_a_plan(experiment: Experiment) -> Bool {
+  _ = compile(experiment) catch _ { return false }
+  true
+}
+
+spec fn draws_no_more(experiment: Experiment, later: Plan, earlier: Plan) -> Bool {
+  every at, _ in experiment.ingredients {
+    supplies.total_drawn(moves_of(later.plates), :reagent(:ingredient(at)))
+      <= supplies.total_drawn(moves_of(earlier.plates), :reagent(:ingredient(at)))
+  }
+}
+
 // Its tubes of mix take their numbers from `next_tube`.
 fn compile_plate(experiment: Experiment, share: Share, edit next_tube: Size) -> PlatePlan {
   claim if succeeds {

@@ -12,7 +12,7 @@ fn Supply.new(stock: Stock, drawn: Volume) -> Supply {
 }
 
 // The total that's drawn from a tube, in hundredths of a microliter.
-spec fn total_drawn(moves: [Transfer], source: Source) -> Int {
+pub spec fn total_drawn(moves: [Transfer], source: Source) -> Int {
   moves.sum(transfer => if transfer.from == source { transfer.volume.units } else { 0 })
 }
 

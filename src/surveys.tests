@@ -140,6 +140,10 @@ pub fn Survey.withdrawn(self) -> List<Text> {
   @withdrawn_samples.map(sample => "{sample.name}") + @withdrawn_control_names()
 }
 
+pub fn Survey.without_withdraw_lines(self) -> Survey {
+  Survey { ..self, withdrawn_samples: [], withdrawn_controls: [] }
+}
+
 fn Survey.withdrawn_control_names(self) -> List<Text> {
   @withdrawn_controls.map(control => "{control.name}").filter(name => @control_names().has(name))
 }
