@@ -17,7 +17,8 @@
    its plate, directly or through another mix, or a warning says that it doesn't. No such warning is
    false.
 7. That warning is only given if the recipe has too few blanks to go round, or no tube of that mix
-   could serve two wells. "Too few" is counted over a mix and the mixes inside it.
+   could serve two wells. "Too few" is counted over a mix and the mixes inside it. If a withdrawal
+   keeps the earlier plan, it's counted in that plan, since no blank changes its tube.
 8. Every plate can be read alone: it has every control and blank of each recipe that it tests, and
    uses no other plate's mix. No two tubes of mix share a label.
 9. Every set is on exactly one plate, whole, unless its sample is withdrawn. No well is filled but
@@ -27,6 +28,8 @@
 11. Nothing is drawn from a withdrawn sample, and nothing is put in its wells.
 12. On every plate, the steps say to cover the blanks and put the reagents away before any sample or
     control is drawn.
+13. Withdrawing samples that aren't controls from a working file with no `withdraw` line never gets
+    it refused, or needs more of an ingredient.
 
 ## Other rules
 - Controls and then sets fill a plate row by row from A1, each in the order of the file, a recipe at
@@ -39,8 +42,9 @@
 - Mixes are made first, then the wells get their reagents, then the blanks get their stand-ins, and
   then the samples go in, one sample at a time, with the controls last. Both go by the order of
   their `sample` lines.
-- A plate gets the mixes that it would if the file asked for its wells and no others. A withdrawn
-  sample's wells don't count, so a recipe with no well left isn't refused as unmeasurable.
+- Unless a withdrawal keeps the earlier plan, a plate gets the mixes that it would if the file asked
+  for its wells and no others. A withdrawn sample's wells don't count, so a recipe with no well left
+  isn't refused as unmeasurable.
 - Recipes share a mix only for the ingredients that they have at the same volume.
 - A mix is made if it saves transfers, or if an ingredient is too small to measure without it. The
   search is greedy, so it may miss the fewest transfers.
@@ -74,7 +78,8 @@
   or below. If that leaves none, its line is refused. A control that's named on a `test` line is
   reported at that line.
 - A name that's twice in one list is refused, on a `withdraw` line too.
-- A control that can't be withdrawn is reported at the first `withdraw` line that names it.
+- A control that can't be withdrawn is reported at the first `withdraw` line that names it. If the
+  file has an earlier plan, that's the refusal even where fresh mixes would be unmeasurable.
 - A plate has at most 32 rows and 48 columns, a volume is at most 1000 mL, and a spare at most 100%.
 - One mistake is reported at a time, and it needn't be the earliest in the file. All the tubes that
   are short are named together.

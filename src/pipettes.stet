@@ -29,6 +29,13 @@ pub spec fn is_measurable(pipettes: [Pipette], volume: Volume) -> Bool {
   }
 }
 
+pub proof fn delivered_is_measurable(strokes: Strokes, pipettes: [Pipette], volume: Volume) {
+  require delivers(strokes, pipettes, volume)
+  claim is_measurable(pipettes, volume)
+
+  prove can_total(pipettes[strokes.pipette], strokes.count, volume)
+}
+
 // Returns the fewest strokes in which this pipette can move the volume, or none if it can't.
 fn Pipette.fewest_strokes(self, volume: Amount) -> Int? {
   claim if result is some(count) { count > 0 and can_total(self, count, volume) }

@@ -121,22 +121,46 @@ spec fn PlatePlan.makes_tubes_in(self, first: Int, end: Int) -> Bool {
   }
 }
 
-pub fn compile(experiment: Experiment) -> Plan {
-  claim if succeeds {
-    shares = result.plates.map(plate => plate.share)
-    spreading.covers_tests(experiment, shares) and spreading.repeats_checks(experiment, shares)
-  }
+spec fn PlatePlan.is_sound(self, experiment: Experiment) -> Bool {
+  @meets_its_share(experiment)
+    and @avoids_withdrawn(experiment)
+    and @is_audited(experiment)
+    and @has_sound_steps(experiment)
+    and @has_sound_tips(experiment)
+    and @lists_unvouched_tubes()
+}
 
-  claim if succeeds {
-    every plate in result.plates {
-      plate.meets_its_share(experiment)
-        and plate.avoids_withdrawn(experiment)
-        and plate.is_audited(experiment)
-        and plate.has_sound_steps(experiment)
-        and plate.has_sound_tips(experiment)
-        and plate.lists_unvouched_tubes()
-    }
-  }
+spec fn Plan.has_sound_totals(self, experiment: Experiment) -> Bool {
+  // Each pipette's count for the survey is the sum of those for the plates.
+  @tip_counts.size == experiment.equipment.pipettes.size
+    and (every plate in @plates { plate.tip_counts.size == @tip_counts.size })
+    and (every pipette, counted in @tip_counts {
+      counted == @plates.sum(plate => plate.tip_counts[pipette])
+    })
+    // The plates together draw no ingredient or sample below its unusable remainder.
+    and supplies.overdraws_nothing(experiment, moves_of(@plates))
+    // Nor one that starts with the amount that the plan says it needs, and no less would do.
+    and supplies.covers_every_draw(@supplies, experiment, moves_of(@plates))
+    and supplies.lists_nothing_else(@supplies, experiment, moves_of(@plates))
+}
+
+spec fn Plan.is_sound(self, experiment: Experiment) -> Bool {
+  shares = @plates.map(plate => plate.share)
+  spreading.covers_tests(experiment, shares)
+    and spreading.repeats_checks(experiment, shares)
+    and (every plate in @plates { plate.is_sound(experiment) })
+    and numbers_run_on(@plates)
+    and @has_sound_totals(experiment)
+}
+
+spec fn Plan.draws_no_more_than(self, earlier: Plan) -> Bool {
+  supplies.draws_no_more(moves_of(@plates), moves_of(earlier.plates))
+}
+
+// The mixes are chosen afresh after a withdrawal, unless that's worse than keeping the plan that
+// the file had before it.
+pub fn compile(experiment: Experiment) -> Plan {
+  claim if succeeds { result.is_sound(experiment) }
 
   // The plates are filled by these two calls, which withdrawal.stet proves to ignore `withdraw`.
   claim if succeeds {
@@ -146,36 +170,122 @@ pub fn compile(experiment: Experiment) -> Plan {
       }
   }
 
-  claim if succeeds { numbers_run_on(result.plates) }
+  // withdrawing_costs_nothing rests on these two.
+  spec whole = Experiment { ..experiment, withdrawn: Map() }
+  claim if succeeds and experiment.withdrawn.is_empty() {
+    afresh(experiment) succeeds and identical(result, afresh(experiment))
+  }
 
-  // Each pipette's count for the survey is the sum of those for the plates.
+  claim if not experiment.withdrawn.is_empty() and afresh(whole) succeeds {
+    if succeeds {
+      result.draws_no_more_than(afresh(whole))
+    } else {
+      withdrawal.names_a_control(experiment)
+    }
+  }
+
+  if experiment.withdrawn.is_empty() { return afresh(experiment) }
+
+  earlier = afresh(Experiment { ..experiment, withdrawn: Map() }) catch _ {
+    return afresh(experiment)
+  }
+
+  // The plates have room, so this can only fail for its mixes, or for a control that `kept` refuses
+  // too.
+  fresh = afresh(experiment) catch _ { return kept(experiment, earlier) }
+  if fresh.is_worse_than(earlier) { kept(experiment, earlier) } else { fresh }
+}
+
+fn Plan.is_worse_than(self, earlier: Plan) -> Bool {
+  supplies.draws_more(all_moves(@plates), all_moves(earlier.plates))
+}
+
+// Withdrawing samples that aren't controls never gets a working file refused. No withdrawal makes
+// one need more of an ingredient.
+pub proof fn withdrawing_costs_nothing(experiment: Experiment) {
+  require not experiment.withdrawn.is_empty()
+
+  spec whole = Experiment { ..experiment, withdrawn: Map() }
+  claim if compile(whole) returns _ and compile(experiment) fails {
+    withdrawal.names_a_control(experiment)
+  }
+
+  claim if compile(whole) returns earlier and compile(experiment) returns later {
+    later.draws_no_more_than(earlier)
+  }
+}
+
+// Chooses each plate's mixes for the wells that it has left.
+fn afresh(experiment: Experiment) -> Plan {
+  claim if succeeds { result.is_sound(experiment) }
   claim if succeeds {
-    result.tip_counts.size == experiment.equipment.pipettes.size
-      and every pipette, counted in result.tip_counts {
-        counted == result.plates.sum(plate => plate.tip_counts[pipette])
+    result.plates.map(plate => plate.share) == spreading.split(experiment)
+      and every plate in result.plates {
+        plate.laid_out == layout.assign(experiment, plate.share.requests())
       }
   }
 
-  // The plates together draw no ingredient or sample below its unusable remainder.
-  claim if succeeds {
-    supplies.overdraws_nothing(experiment, moves_of(result.plates))
-  }
-
-  // Nor one that starts with the amount that the plan says it needs, and no less would do.
-  claim if succeeds {
-    supplies.covers_every_draw(result.supplies, experiment, moves_of(result.plates))
-      and supplies.lists_nothing_else(result.supplies, experiment, moves_of(result.plates))
-  }
-
-  var plates = List<PlatePlan>(), moves = List<Transfer>(), next_tube: Size = 0
+  var plates = List<PlatePlan>(), next_tube: Size = 0
   spread = spreading.split(experiment)
   for at, share in spread {
-    invariant plates.map(plate => plate.share) == spread[..at] and moves == moves_of(plates)
+    invariant plates.map(plate => plate.share) == spread[..at]
     invariant every plate in plates { plate.makes_tubes_in(0, next_tube) }
 
-    plate = compile_plate(experiment, share, edit next_tube)
-    moves.append(plate.steps.map(step => step.transfer))
-    plates.push(plate)
+    laid_out = layout.assign(experiment, share.requests())
+    withdrawal.check_controls(experiment, laid_out)
+    wells = withdrawal.wells_left(experiment, laid_out)
+    requests = withdrawal.requests_left(experiment, share.requests())
+    moves = transfers.list(experiment, wells, batches.fills(experiment, requests, wells))
+    plates.push(finish_plate(experiment, proof_only(share), laid_out, wells, moves, edit next_tube))
+  }
+
+  with_totals(experiment, plates)
+}
+
+// The plan from before the withdrawal, less all that only served the withdrawn samples' wells.
+fn kept(experiment: Experiment, earlier: Plan) -> Plan {
+  proved require earlier.is_sound(Experiment { ..experiment, withdrawn: Map() })
+  claim if succeeds {
+    result.is_sound(experiment) and result.draws_no_more_than(earlier)
+  }
+
+  claim if fails { withdrawal.names_a_control(experiment) }
+  claim if succeeds {
+    result.plates.size == earlier.plates.size and every at, plate in result.plates {
+      plate.share == earlier.plates[at].share and plate.laid_out == earlier.plates[at].laid_out
+    }
+  }
+
+  var plates = List<PlatePlan>(), next_tube: Size = 0
+  for at, plate in earlier.plates {
+    invariant plates.map(done => done.share) == earlier.plates[..at].map(done => done.share)
+    invariant every done in plates { done.makes_tubes_in(0, next_tube) }
+    invariant supplies.draws_no_more(moves_of(plates), moves_of(earlier.plates[..at]))
+
+    prove plate.wells == plate.laid_out
+    withdrawal.check_controls(experiment, plate.wells)
+    wells = withdrawal.wells_left(experiment, plate.wells)
+    moves = withdrawal.moves_left(wells, plate.steps.map(step => step.transfer))
+    prove every step in plate.steps {
+      pipettes.is_measurable(experiment.equipment.pipettes, step.transfer.volume)
+    } by {
+      pipettes.delivered_is_measurable(
+        step.strokes, experiment.equipment.pipettes, step.transfer.volume,
+      )
+    }
+
+    plates.push(finish_plate(experiment, plate.share, plate.wells, wells, moves, edit next_tube))
+  }
+
+  prove supplies.overdraws_nothing(experiment, moves_of(plates))
+  with_totals(experiment, plates)
+}
+
+fn with_totals(experiment: Experiment, take plates: List<PlatePlan>) -> Plan {
+  proved require every plate in plates { plate.has_sound_tips(experiment) }
+  claim succeeds == supplies.overdraws_nothing(experiment, moves_of(old plates))
+  claim if succeeds {
+    identical(result.plates, old plates) and result.has_sound_totals(experiment)
   }
 
   tip_counts = List.filled_by(
@@ -183,56 +293,41 @@ pub fn compile(experiment: Experiment) -> Plan {
     pipette => plates.sum(plate => plate.tip_counts[pipette]),
   )
 
-  Plan { plates, supplies: supplies.list(experiment, moves), tip_counts }
+  Plan { supplies: supplies.list(experiment, all_moves(plates)), plates, tip_counts }
 }
 
-// Withdrawing samples that aren't controls never gets a working file refused. No withdrawal makes
-// one need more of an ingredient.
-pub proof fn withdrawing_costs_nothing(experiment: Experiment) {
-  spec whole = Experiment { ..experiment, withdrawn: Map() }
-  claim if gets_a_plan(whole) and not gets_a_plan(experiment) {
-    any sample: Size {
-      experiment.withdrawn.has(sample) and experiment.controls.has(sample)
-    }
+fn all_moves(plates: [PlatePlan]) -> List<Transfer> {
+  claim result == moves_of(plates)
+
+  plates.flat_map(plate => plate.steps.map(step => step.transfer))
+}
+
+// Audits a plate's transfers and turns them into steps. Its tubes of mix take their numbers from
+// `next_tube`.
+fn finish_plate(
+  experiment: Experiment,
+  share: ProofOnly<Share>,
+  laid_out: List<Reaction?>,
+  take wells: List<Reaction?>,
+  take moves: List<Transfer>,
+  edit next_tube: Size,
+) -> PlatePlan {
+  proved require layout.meets_requests(experiment, share.tests + share.checks, laid_out)
+  proved require withdrawal.moves_no_other_well(experiment, laid_out, wells)
+  proved require withdrawal.keeps_controls(experiment, laid_out)
+  proved require every transfer in moves { transfers.keeps_samples_apart(transfer, wells) }
+  claim succeeds == every transfer in old moves {
+    pipettes.is_measurable(experiment.equipment.pipettes, transfer.volume)
   }
 
-  claim draws_no_more(experiment, compile(experiment), compile(whole)) catch _ { true }
-}
-
-fn gets_a_plan(experiment: Experiment) -> Bool {
-  _ = compile(experiment) catch _ { return false }
-  true
-}
-
-spec fn draws_no_more(experiment: Experiment, later: Plan, earlier: Plan) -> Bool {
-  every at, _ in experiment.ingredients {
-    supplies.total_drawn(moves_of(later.plates), :reagent(:ingredient(at)))
-      <= supplies.total_drawn(moves_of(earlier.plates), :reagent(:ingredient(at)))
-  }
-}
-
-// Its tubes of mix take their numbers from `next_tube`.
-fn compile_plate(experiment: Experiment, share: Share, edit next_tube: Size) -> PlatePlan {
+  claim if succeeds { result.share == share and result.laid_out == laid_out }
+  claim if succeeds { supplies.draws_no_more(result.moves(), old moves) }
   claim if succeeds {
     old next_tube <= next_tube and result.makes_tubes_in(old next_tube, next_tube)
   }
 
-  claim if succeeds { result.share == share and result.meets_its_share(experiment) }
-  claim if succeeds {
-    result.laid_out == layout.assign(experiment, share.requests())
-  }
+  claim if succeeds { result.is_sound(experiment) }
 
-  claim if succeeds { result.avoids_withdrawn(experiment) }
-  claim if succeeds { result.is_audited(experiment) }
-  claim if succeeds { result.has_sound_steps(experiment) }
-  claim if succeeds { result.has_sound_tips(experiment) }
-  claim if succeeds { result.lists_unvouched_tubes() }
-
-  laid_out = layout.assign(experiment, share.requests())
-  withdrawal.check_controls(experiment, laid_out)
-  wells = withdrawal.wells_left(experiment, laid_out)
-  requests = withdrawal.requests_left(experiment, share.requests())
-  var moves = transfers.list(experiment, wells, batches.fills(experiment, requests, wells))
   next_tube = transfers.number_tubes_from(edit moves, next_tube)
   if not audit.passes(experiment, wells, moves) { panic("the plan failed its own audit") }
 
@@ -243,14 +338,7 @@ fn compile_plate(experiment: Experiment, share: Share, edit next_tube: Size) -> 
 
   tip_counts = tips.count(steps, experiment.equipment.pipettes.size)
   unvouched = vouching.unvouched(wells, moves)
-  PlatePlan {
-    share: proof_only(share),
-    laid_out: proof_only(laid_out),
-    wells,
-    steps,
-    tip_counts,
-    unvouched,
-  }
+  PlatePlan { share, laid_out: proof_only(laid_out), wells, steps, tip_counts, unvouched }
 }
 
 proof fn empty_wells_get_nothing(experiment: Experiment, wells: [Reaction?], moves: [Transfer]) {

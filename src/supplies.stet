@@ -12,8 +12,15 @@ fn Supply.new(stock: Stock, drawn: Volume) -> Supply {
 }
 
 // The total that's drawn from a tube, in hundredths of a microliter.
-pub spec fn total_drawn(moves: [Transfer], source: Source) -> Int {
+spec fn total_drawn(moves: [Transfer], source: Source) -> Int {
   moves.sum(transfer => if transfer.from == source { transfer.volume.units } else { 0 })
+}
+
+// No more is drawn from any ingredient or sample than the `others` draw.
+pub spec fn draws_no_more(moves: [Transfer], others: [Transfer]) -> Bool {
+  every source: Source {
+    source is :reagent(:mix(_)) or total_drawn(moves, source) <= total_drawn(others, source)
+  }
 }
 
 // Whether a tube whose contents are given is drawn from, and left with less than it has to keep.
@@ -87,6 +94,14 @@ pub fn list(experiment: Experiment, moves: [Transfer]) -> List<Supply> {
   }
 
   (ingredients + samples).filter(supply => supply.drawn > 0)
+}
+
+pub fn draws_more(moves: [Transfer], others: [Transfer]) -> Bool {
+  claim result != draws_no_more(moves, others)
+
+  limits = add_up(others)
+  add_up(moves)
+    .any((source, drawn) => source is not :reagent(:mix(_)) and drawn > drawn_from(limits, source))
 }
 
 // How much is drawn from each tube that's used.

@@ -62,7 +62,8 @@ pub spec fn makes_tubes_in(moves: [Transfer], first: Int, end: Int) -> Bool {
   }
 }
 
-// Makes a plate's tubes of mix follow those of the plates before it. Returns the next free number.
+// Numbers a plate's tubes of mix in the order that they're made, with no gaps, to follow those of
+// the plates before it. Returns the next free number.
 pub fn number_tubes_from(edit moves: [Transfer], first: Size) -> Size {
   claim first <= result and makes_tubes_in(moves, first, result)
 
@@ -74,14 +75,24 @@ pub fn number_tubes_from(edit moves: [Transfer], first: Size) -> Size {
     }
   }
 
-  var next = first
+  // No volume changes, and no source but a mix's number.
+  claim every at, transfer in moves {
+    before = (old moves)[at]
+    transfer.volume == before.volume
+      and if before.from is :reagent(:mix(_)) {
+        transfer.from is :reagent(:mix(_))
+      } else {
+        transfer.from == before.from
+      }
+  }
+
+  var numbers = Map<Size, Size>()
   for edit transfer in moves {
-    if transfer.from is :reagent(:mix(tube)) { transfer.from = :reagent(:mix(first + tube)) }
+    if transfer.from is :reagent(:mix(tube)) { transfer.from = :reagent(:mix(numbers[tube])) }
     if transfer.to is :mix(tube) {
-      transfer.to = :mix(first + tube)
-      next = max(next, first + tube + 1)
+      transfer.to = :mix(numbers.get_or_insert(tube, first + numbers.size))
     }
   }
 
-  next
+  first + numbers.size
 }

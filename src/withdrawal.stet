@@ -2,7 +2,9 @@
 import ./experiment { Experiment, Request, Subject }
 import ./layout { Reaction }
 import ./spreading
+import ./supplies
 import ./syntax { Mistake }
+import ./transfers { Target, Transfer }
 
 fn is_withdrawn(experiment: Experiment, subject: Subject) -> Bool {
   subject is :sample(sample) and experiment.withdrawn.has(sample)
@@ -45,6 +47,12 @@ pub spec fn keeps_controls(experiment: Experiment, laid_out: [Reaction?]) -> Boo
         and experiment.withdrawn.has(sample) {
       not still_tests(experiment, laid_out, reaction.recipe)
     }
+  }
+}
+
+pub spec fn names_a_control(experiment: Experiment) -> Bool {
+  any sample: Size {
+    experiment.withdrawn.has(sample) and experiment.controls.has(sample)
   }
 }
 
@@ -101,6 +109,32 @@ pub fn requests_left(experiment: Experiment, take requests: List<Request>) -> Li
 
   requests.retain(request => not request.subjects.is_empty())
   requests
+}
+
+// Takes out the transfers into wells that are now empty, and into any tube of mix that nothing then
+// draws from.
+pub fn moves_left(wells: [Reaction?], moves: [Transfer]) -> List<Transfer> {
+  claim supplies.draws_no_more(result, moves)
+  claim every transfer in result {
+    moves.has(transfer) and if transfer.to is :well(well) { wells.get(well) is some(some(_)) }
+  }
+
+  // A tube is filled before it's drawn from, so going backward finds the mixes inside others too.
+  var tubes = Set<Size>()
+  for transfer in reverse moves {
+    if is_left(transfer.to, wells, tubes) and transfer.from is :reagent(:mix(tube)) {
+      tubes.add(tube)
+    }
+  }
+
+  moves.filter(transfer => is_left(transfer.to, wells, tubes))
+}
+
+fn is_left(target: Target, wells: [Reaction?], tubes: Set<Size>) -> Bool {
+  match target {
+    :well(well) => wells[well] is not none
+    :mix(tube) => tubes.has(tube)
+  }
 }
 
 // The plates are filled, or refused for lack of room, as if nothing were withdrawn.

@@ -152,3 +152,37 @@ fn two_mix_plan(lines: Str) -> Plan {
 test "a recipe that could be measured still can, once a sample is withdrawn" {
   expect two_mix_plan(each("", "withdraw ford")) succeeds
 }
+
+test "a control can't be withdrawn from a plan that's kept, even if its recipe has another" {
+  lines = """
+    plates up to 2
+    sample mill, dna, tissue
+    recipe pike
+      sample 2 uL
+    test mill with pike
+    control dna, tissue with pike
+    withdraw ford
+    """
+  expect two_mix_plan(lines).plates.size == 2
+  expect two_mix_plan("{lines}, dna") fails Mistake {
+    message: "'dna' can't be withdrawn, since it's a control for recipe 'pike', which is still tested",
+    ..,
+  }
+}
+
+test "a tube goes once nothing draws from it, along with any that only went into it" {
+  moves = [
+    Transfer { from: :reagent(:ingredient(0)), to: :mix(0), volume: 9 },
+    Transfer { from: :reagent(:mix(0)), to: :mix(1), volume: 8 },
+    Transfer { from: :reagent(:ingredient(0)), to: :mix(2), volume: 7 },
+    Transfer { from: :reagent(:mix(1)), to: :well(0), volume: 6 },
+    Transfer { from: :reagent(:mix(2)), to: :well(1), volume: 5 },
+  ]
+
+  var left = moves_left([none, Reaction { recipe: 0, subject: :sample(1) }], moves)
+  expect transfers.number_tubes_from(edit left, 4) == 5
+  expect left == [
+    Transfer { from: :reagent(:ingredient(0)), to: :mix(4), volume: 7 },
+    Transfer { from: :reagent(:mix(4)), to: :well(1), volume: 5 },
+  ]
+}
