@@ -128,6 +128,17 @@ test "a tube that had enough still has, once a sample is withdrawn" {
   expect dyed_plan("have 25 uL", "{lines}\n{each("", "withdraw ford")}").supplies[0].needed == 21
 }
 
+test "every tube still has its blanks, once a sample is withdrawn" {
+  lines = """
+    recipe a from trout
+    recipe b from trout
+    test all with trout, a, b repeats 4
+    blank water with trout, a, b
+    {each("", "withdraw ford")}
+    """
+  expect dyed_plan("", lines).plates[0].unvouched == Set()
+}
+
 // Trout needs two mixes, which are only found while eel shares the first.
 fn two_mix_plan(lines: Str) -> Plan {
   plan.compile(
