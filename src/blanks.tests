@@ -35,6 +35,16 @@ pub fn check(finished: Bench, lab: Lab, plate: Map<Text, WantedWell>) -> List<Te
   expected
 }
 
+// Whether any recipe is said to have more tubes without a blank than the earlier warnings said.
+pub fn has_more_tubes_without(warnings: [Text], earlier: [Text]) -> Bool {
+  warnings.any(warning => {
+    (recipe, some(_)) = warning.cut_text(" from mix") else return false
+    start = "{recipe} from mix"
+    warnings.count(other => other.starts_with(start))
+      > earlier.count(other => other.starts_with(start))
+  })
+}
+
 // How many of these wells a tube was pipetted into.
 fn count_filled(finished: Bench, tube: Str, wells: [Text]) -> Int {
   wells.count(well => finished.vessels[well].mixes.has(tube))

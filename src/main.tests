@@ -264,14 +264,16 @@ fn check_costs_nothing(survey: Survey) {
   before = bench.drawn_by(earlier.report)
   for name, drawn in bench.drawn_by(later.report) { expect drawn <= before[name] }
 
+  expect not blanks.has_more_tubes_without(later.warnings, earlier.warnings)
+
   just_enough = Map.of_pairs(before.map((name, drawn) => (name, drawn + lab.stocks[name].unusable)))
   expect refusal(survey.source(just_enough)) is none
 }
 
 // Few withdrawals lead to worse mixes, so each run tries several.
 test "a withdrawal leaves a working survey no worse off" (seed: u64) {
-  for next in 0..5 {
-    check_costs_nothing(busy_surveys.swayed_by_one_sample(seed *% 5 +% u64(next)))
+  for next in 0..20 {
+    check_costs_nothing(busy_surveys.swayed_by_one_sample(seed *% 20 +% u64(next)))
   }
 }
 
