@@ -29,7 +29,7 @@
 12. On every plate, the steps say to cover the blanks and put the reagents away before any sample or
     control is drawn.
 13. Withdrawing samples that aren't controls from a working file with no `withdraw` line never gets
-    it refused, or needs more of an ingredient.
+    it refused, needs more of an ingredient, or gives a recipe more "no blank from mix" warnings.
 
 ## Other rules
 - Controls and then sets fill a plate row by row from A1, each in the order of the file, a recipe at

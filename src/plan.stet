@@ -197,7 +197,30 @@ pub fn compile(experiment: Experiment) -> Plan {
 }
 
 fn Plan.is_worse_than(self, earlier: Plan) -> Bool {
+  before = earlier.tubes_without_a_blank()
   supplies.draws_more(all_moves(@plates), all_moves(earlier.plates))
+    // A withdrawal leaves every blank, so both plans have the same recipes here.
+    or @tubes_without_a_blank().any((recipe, tubes) => tubes.size > before[recipe].size)
+}
+
+// For each recipe that has a blank, the tubes of mix that its blanks don't vouch for.
+pub fn Plan.tubes_without_a_blank(self) -> Map<Size, List<Size>> {
+  var by_recipe = Map<Size, List<Size>>()
+  for plate in @plates {
+    for well in plate.wells {
+      if well is some(reaction) and reaction.subject is :blank(_) {
+        by_recipe[reaction.recipe] = []
+      }
+    }
+  }
+
+  for plate in @plates {
+    for used in plate.unvouched {
+      if edit by_recipe.get(used.recipe) is some(tubes) { tubes.push(used.tube) }
+    }
+  }
+
+  by_recipe
 }
 
 // Withdrawing samples that aren't controls never gets a working file refused. No withdrawal makes

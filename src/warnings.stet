@@ -3,27 +3,20 @@
 import ./experiment { Experiment }
 import ./layout { Reaction }
 import ./plan { Plan }
-import ./vouching { TubeUse }
 
 pub fn find(experiment: Experiment, compiled: Plan) -> List<Text> {
   reactions = compiled.plates.flat_map(plate => plate.wells.filter_map(well => well))
   var warnings = about_samples(experiment, Set.of(reactions))
 
-  var tested = Set<Size>(), with_blanks = Set<Size>()
+  var tested = Set<Size>()
   for reaction in reactions {
-    match reaction.subject {
-      :sample(_) => tested.add(reaction.recipe)
-      :blank(_) => with_blanks.add(reaction.recipe)
-    }
+    if reaction.subject is :sample(_) { tested.add(reaction.recipe) }
   }
 
-  unvouched =
-    compiled.plates.flat_map(plate => plate.unvouched.keys()).group_by(used => used.recipe)
+  unvouched = compiled.tubes_without_a_blank()
   for heading in experiment.headings {
     if heading.recipe is some(recipe) and tested.has(recipe) {
-      warnings.append(
-        about_blanks(heading.name, with_blanks.has(recipe), unvouched.get(recipe) else [])
-      )
+      warnings.append(about_blanks(heading.name, unvouched.get(recipe)))
     } else if not heading.is_base {
       warnings.push("recipe '{heading.name}' isn't tested")
     }
@@ -55,9 +48,7 @@ fn about_samples(experiment: Experiment, reactions: Set<Reaction>) -> List<Text>
   warnings
 }
 
-fn about_blanks(name: Str, has_blank: Bool, unvouched: [TubeUse]) -> List<Text> {
-  if not has_blank { return ["recipe '{name}' has no blank"] }
-
-  tubes = unvouched.map(used => used.tube)
+fn about_blanks(name: Str, unvouched: [Size]?) -> List<Text> {
+  tubes = unvouched else return ["recipe '{name}' has no blank"]
   tubes.sorted().map(tube => "recipe '{name}' has no blank from {plan.mix_name(tube)}")
 }

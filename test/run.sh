@@ -48,7 +48,7 @@ expect_withdrawn empty-plate "sample 'ford' isn't tested" "recipe 'trout' has no
 expect_withdrawn small-tubes "sample 'weir' isn't tested"
 expect_withdrawn short-assay "sample 'ford' isn't tested" "recipe 'eel' isn't tested"
 expect_withdrawn short-assay-two-plates "sample 'ford' isn't tested" "recipe 'eel' has no blank"
-expect_withdrawn blank-in-each-tube "sample 'ford' isn't tested"
+expect_withdrawn blank-in-each-tube "sample 'ford' isn't tested" "recipe 'eel' isn't tested"
 
 # Takes an example, a change to it, and the message that it's then refused with.
 expect_refused() {
