@@ -94,10 +94,18 @@ pub fn read_map(page: Str) -> Map<Text, (Text, Text)> {
   wells
 }
 
+pub data Step { from: Text, to: Text, volume: Text }
+
+pub fn steps_on(page: Str) -> List<Step> {
+  section(page, "TRANSFERS\n", "TIPS")[1..].filter_map(line => {
+    [_, from, to, volume, ..] = cells(line) else return none
+    Step { from, to, volume }
+  })
+}
+
 // The wells and tubes that a tube is pipetted into, in the order of the steps.
 pub fn filled_from(report: Str, tube: Str) -> List<Text> {
-  steps = section(report, "TRANSFERS\n", "TIPS").map(line => cells(line))
-  steps.filter(step => step.get(1) == tube).map(step => Text(step[2]))
+  steps_on(report).filter(step => step.from == tube).map(step => copy step.to)
 }
 
 fn supply_lines(report: Str) -> List<List<Str>> {

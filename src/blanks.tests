@@ -9,7 +9,9 @@ data Wells { recipe: Recipe, samples: List<Text> = [], blanks: List<Text> = [] }
 
 // A tube that's pipetted into a sample's well has to reach a blank of that recipe, unless there are
 // too few blanks or no tube of its mix could serve two wells. Returns the warnings that are due.
-pub fn check(finished: Bench, lab: Lab, plate: Map<Text, WantedWell>) -> List<Text> {
+// If the plan `is_kept` from before a withdrawal, its blanks were shared out, and are judged,
+// there.
+pub fn check(finished: Bench, lab: Lab, plate: Map<Text, WantedWell>, is_kept: Bool) -> List<Text> {
   var by_recipe = Map<Text, Wells>()
   for name, well in plate {
     edit wells = by_recipe.get_or_insert(well.recipe.name, Wells { recipe: well.recipe })
@@ -26,7 +28,8 @@ pub fn check(finished: Bench, lab: Lab, plate: Map<Text, WantedWell>) -> List<Te
     for tube, _ in finished.promised {
       if count_filled(finished, tube, wells.samples) == 0 { continue }
       if wells.blanks.any(blank => reaches(finished, tube, blank)) { continue }
-      expect serves_only_one(finished, lab, tube, wells.recipe)
+      expect is_kept
+        or serves_only_one(finished, lab, tube, wells.recipe)
         or wells.blanks.all(blank => is_needed_elsewhere(finished, blank, tube, wells))
       expected.push("recipe '{name}' has no blank from {tube}")
     }

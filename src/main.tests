@@ -7,6 +7,7 @@ import ./examples
 import ./plating { Plate }
 import ./refusals
 import ./surveys { Request, Survey }
+import ./keeping
 
 fn with_tool(scene: fn()) { scenarios.run(main, autostart: false, scene) }
 
@@ -172,29 +173,70 @@ fn check_survey(survey: Survey) -> Outcome {
     return :unmeasurable
   }
 
-  output = compile(survey.source()) catch mistake {
-    refusals.check(mistake.message, survey.lab(), plates.flat_map(plate => plate.values()))
-    return :unmeasurable
-  }
-
-  for name in withdrawn { expect output.warnings.has("sample '{name}' isn't tested") }
-
-  // What a tube has doesn't change the plan, so the plan without any `have` says what's enough.
-  drawn = check_plan(output, survey.lab(), plates)
+  (outcome, drawn) = check_stocked(survey, Map(), plates)
   holdings = survey.holdings(drawn)
-  if holdings.is_empty() { return :planned }
+  if outcome != :planned or holdings.is_empty() { return outcome }
+  check_stocked(survey, holdings, plates).0
+}
+
+// Checks a survey that fits its plates, when its tubes have these amounts. Returns what's drawn
+// too.
+fn check_stocked(
+  survey: Survey,
+  holdings: Map<Text, Int>,
+  plates: [Plate],
+) -> (Outcome, Map<Text, Int>) {
   (source, lab) = (survey.source(holdings), survey.lab(holdings))
-  if surveys.shortage_in(lab, drawn) is some(expected) {
-    expect refusal(source) == expected
-    return :short
+  kept = plan_to_keep(survey, holdings)
+  wanted_steps = if kept is some(earlier) {
+    _ = check_plan(
+      earlier,
+      lab,
+      plating.plates_of(survey.wanted_wells(), survey.plates()),
+      is_kept: false,
+    )
+    keeping.steps_left(earlier.report, plates)
+  } else {
+    fresh = fresh_plan(survey) catch mistake {
+      refusals.check(mistake.message, lab, plates.flat_map(plate => plate.values()))
+      expect refusal(source) == mistake.message
+      return (:unmeasurable, Map())
+    }
+
+    if surveys.shortage_in(lab, bench.drawn_by(fresh.report)) is some(expected) {
+      expect refusal(source) == expected
+      return (:short, Map())
+    }
+
+    bench.pages(fresh.report).map(page => bench.steps_on(page))
   }
 
-  expect check_plan(compile(source), lab, plates) == drawn
-  :planned
+  output = compile(source)
+  expect bench.pages(output.report).map(page => bench.steps_on(page)) == wanted_steps
+  for name in survey.withdrawn() { expect output.warnings.has("sample '{name}' isn't tested") }
+
+  (:planned, check_plan(output, lab, plates, is_kept: kept is not none))
+}
+
+// With the withdrawn samples' tubes empty, there's no earlier plan to keep. No other tube is short.
+fn fresh_plan(survey: Survey) -> Output {
+  compile(survey.source(Map.of(survey.withdrawn(), name => (name, 0))))
+}
+
+// The plan that a survey has without its `withdraw` lines, if fresh mixes would be worse.
+fn plan_to_keep(survey: Survey, holdings: Map<Text, Int>) -> Output? {
+  if survey.withdrawn().is_empty() { return none }
+
+  earlier = compile(survey.without_withdraw_lines().source(holdings)) catch _ { return none }
+  fresh = fresh_plan(survey) catch _ { return earlier }
+  before = bench.drawn_by(earlier.report)
+  is_worse = bench.drawn_by(fresh.report).any((name, drawn) => drawn > before[name])
+    or blanks.has_more_tubes_without(fresh.warnings, earlier.warnings)
+  if is_worse { earlier } else { none }
 }
 
 // Follows a printed plan, compares each plate with the wanted one, and returns what was drawn.
-fn check_plan(output: Output, lab: Lab, plates: [Plate]) -> Map<Text, Int> {
+fn check_plan(output: Output, lab: Lab, plates: [Plate], is_kept: Bool) -> Map<Text, Int> {
   (pages, benches) = (bench.pages(output.report), bench.follow(output.report, lab))
   expect pages.size == plates.size
 
@@ -210,7 +252,7 @@ fn check_plan(output: Output, lab: Lab, plates: [Plate]) -> Map<Text, Int> {
       expect plate.has(name) or finished.promised.has(name) or lab.stocks.has(name)
     }
 
-    warnings.extend(blanks.check(finished, lab, plate))
+    warnings.extend(blanks.check(finished, lab, plate, is_kept))
   }
 
   expect output.warnings.filter(warning => warning.contains("no blank")).sorted()
@@ -274,6 +316,22 @@ fn check_costs_nothing(survey: Survey) {
 test "a withdrawal leaves a working survey no worse off" (seed: u64) {
   for next in 0..20 {
     check_costs_nothing(busy_surveys.swayed_by_one_sample(seed *% 20 +% u64(next)))
+  }
+}
+
+test "a plan is kept just when fresh mixes would be worse, and still keeps every rule" (seed: u64) {
+  _ = check_survey(busy_surveys.swayed_by_one_sample(seed))
+}
+
+test "some of those surveys do keep their plans, unless a tube was too short for them" {
+  swayed = List.filled_by(400, seed => busy_surveys.swayed_by_one_sample(u64(seed)))
+  keepers = swayed.filter(survey => plan_to_keep(survey, Map()) is not none)
+  expect keepers.size > 10
+  for survey in keepers {
+    for have in surveys.Have.all {
+      stocking = surveys.Stocking { tube: :ingredient(:water), have, unusable: none }
+      _ = check_survey(Survey { ..survey, stockings: [stocking] })
+    }
   }
 }
 
