@@ -76,6 +76,23 @@ sample_steps out > before
 test "$(wc -l < before)" -eq $((38350 + 50))
 sample_steps halved | diff before -
 
+# Keeps a plan of 50 plates, since fresh mixes would need too much trout-assay on the first. The
+# samples that fill them all come too late for the example's own `test all` line.
+{
+  sed 's/3 x 6/32 x 48/' "$(dirname "$0")/../examples/withdrawn/short-assay.recipe"
+  echo 'plates up to 50'
+  echo 'ingredient buffer, pike-assay'
+  printf 'recipe pike\n  buffer 16 uL\n  pike-assay 2 uL\n  sample 2 uL\n'
+  seq 76700 | sed 's/^/sample s/'
+  echo 'test all with pike'
+  seq 38350 | sed 's/^/withdraw s/'
+} | "$PROGRAM" - > out 2> err
+grep -qx 'PLATE 50 OF 50' out
+grep -qE '^trout-assay +11 +10 +21 +25$' out
+test "$(grep -cE '^ *[0-9]+ +s[0-9]+ ' out)" = 38350
+test "$(grep -c "below 'test all', and isn't tested with 'trout'" err)" = 38350
+awk '/^Make/ && $6 != ++made { exit 1 }' out
+
 # These are 100 million sets, which have to be counted without being listed.
 {
   many_samples 15360 | sed '/^test/,$d; /weir/d'
