@@ -1,10 +1,12 @@
 # Notes
 
 ## Open questions
-- **May a positive control be withdrawn from a plate that still tests its recipe?** A control is a
-  sample, so `withdraw` can name it, but that plate would then break rule 8. The rule is kept, and
-  the file is refused, even if the recipe has another control. If a warning would do, rule 8 has to
-  leave out withdrawn controls.
+- **Do the tubes of a recipe with no blank at all count as "tubes without a blank"?** It gets no "no
+  blank from mix" warnings, which are what decide whether the earlier plan is kept. So rule 13 leaves
+  them out, and fresh mixes may give such a recipe more tubes than it had.
+- **Should a kept plan move a blank to another tube?** A blank stays with its tube, even if all its
+  recipe's samples there are withdrawn. So another tube can still be warned of, as it was before,
+  though that blank could now be spared. Rule 7 allows this, since the other steps have to stay.
 
 ## Rules that must always hold
 1. Every well receives exactly its recipe: each ingredient at its volume, and nothing else.

@@ -92,10 +92,27 @@ add a line such as `withdraw ford, mill` instead, as
   samples' wells are left empty, and the map shows `-`.
 - Every other well stays, even if its recipe or its plate has no sample left. A plate with nothing
   left keeps its number, and is printed with no steps.
-- Mixes, steps, supplies, tips and warnings go by the wells that are left. A withdrawn sample isn't
-  a supply, can't be short, and gets the warning that it isn't tested.
+- Mixes, steps, supplies, tips and warnings go by the wells that are left, unless the earlier plan is
+  kept, as below. A withdrawn sample isn't a supply, can't be short, and gets the warning that it
+  isn't tested.
 - A positive control can't be withdrawn while any of its recipes is still on a `test` line with a
-  sample that isn't withdrawn, since that sample's plate couldn't be read without it.
+  sample that isn't withdrawn, even if the recipe has another control.
+
+The *earlier plan* is the one that the file gets without its `withdraw` lines, if it gets one. It's
+kept, on all its plates, if choosing the mixes afresh would do any of these:
+
+- get the file refused for a short tube or an unmeasurable volume
+- draw more of any ingredient, over all the plates
+- give any recipe more "no blank from mix" warnings.
+
+Then just the steps into withdrawn wells are taken out, with any tube of mix that nothing draws from
+any more. The other steps keep their order and volumes, steps and mixes are numbered afresh, and
+supplies, tips and warnings go by the steps that are left.
+[examples/withdrawn/short-assay.recipe](examples/withdrawn/short-assay.recipe) gets
+[such a plan](examples/withdrawn/short-assay.plan).
+
+Leave a withdrawn sample's `have` as it was, even if it was spilled. If it's too short for its
+wells, the file has no earlier plan to keep.
 
 ## Blanks and warnings
 
@@ -119,6 +136,8 @@ is 0.
 ## Limits
 
 - A tube that's too short for the plan is refused. No mix or spare is given up to fit it.
+- One tiny ingredient scales up its whole mix until it can be measured, which can waste much of the
+  others. Diluting it beforehand, and asking for a larger volume of that, avoids the waste.
 - The search for a way to premix an ingredient that's too small to measure stops at one mix, so a
   recipe that needs two is usually refused.
 - Volumes stay exact to 0.01 µL, whatever a pipette's dial can show.
@@ -128,8 +147,8 @@ is 0.
 ## What's proved, and what isn't
 
 The proofs begin once the file's words have been read, and end before the plan is printed. They say
-what's true of any plan that's made. That a workable file gets a plan is only tested, though some of
-the reasons for refusing one are proved below.
+what's true of any plan that's made. That a workable file gets a plan is only tested, apart from what's
+said below about refusals.
 
 Proved:
 - A recipe has its own lines, and those of the recipe that it's `from` that they don't replace. Its
@@ -141,6 +160,8 @@ Proved:
 - The plates are laid out, or refused for room, just as if nothing were withdrawn. The withdrawn
   samples' wells are then unassigned, and every other keeps its plate, place, sample and recipe.
 - No step draws from a withdrawn sample.
+- If a file with no `withdraw` line gets a plan, withdrawing samples that aren't controls never gets
+  it refused, and never draws more of any ingredient or sample, over all the plates.
 - No plate loses a control of a recipe that it still tests. You're only told that a control can't be
   withdrawn if some plate still needs it.
 - In a file with no `plates` line, the plate is only called too small if it is, counting the
@@ -175,9 +196,9 @@ Only tested:
 - The order that samples and controls go in, and that every plate's steps say to cover the blanks
   and put the reagents away before the first of them.
 - Where on the plate each well goes, the choice of mixes, the spare, and that a mix is finished
-  before it's used. That includes choosing the mixes afresh from the wells that a withdrawal leaves.
-  The new mixes can need more of an ingredient, or miss a way to premix one, so withdrawing a sample
-  can occasionally get a file refused.
+  before it's used.
+- Whether a withdrawal gets fresh mixes or keeps the earlier plan, and which steps a kept plan has.
+- That a withdrawal gives no recipe more "no blank from mix" warnings than the earlier plan does.
 - That a recipe is only refused as unmeasurable if no single mix would help it, for recipes of up to
   six ingredients, and that the message blames the right one. NOTES.md says how far the search goes.
 - Which tube each blank is filled from, and that a tube only goes without one if there are too few,

@@ -1,5 +1,7 @@
 # Reviews
 
+The owner has settled all nine points below. Points 1, 2, 5 and 6 are fixed, and the rest stay.
+
 ## 2027-01-08, at 3469a1c
 
 No bug was found.
