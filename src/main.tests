@@ -22,6 +22,54 @@ test "a file and standard input give the same plan" with scenarios {
   })
 }
 
+test "standard input may have CR LF, other units and names in another case" with scenarios {
+  source = """
+    \u{feff}plate 1 x 4 wells of 0.2 mL
+    pipette P10 from 0.5µL to 10µL
+    tubes of 1.5mL unusable 10 uL  # the small ones
+    ingredient Water, Buffer
+    sample Weir, Ford have 0.05 mL
+    recipe Trout
+    \tbuffer 15uL
+    \tsample 10.01 µL
+    test WEIR with trout
+    blank water with TROUT
+
+    """
+  stdout = """
+    PLATE MAP
+       1      2  3  4
+    A  Weir   -  -  BLANK
+       Trout        Trout
+
+    SUPPLIES (µL)
+    Tube    Drawn  Unusable  Needed  Have
+    Water   10.01        10   20.01     -
+    Buffer     30        10      40     -
+    Weir    10.01        10   20.01    50
+
+    TRANSFERS
+    Step  From    To     µL  Pipette  Tip                        Strokes
+
+    Put the reagents in the wells.
+       1  Buffer  A1     15  P10      new                        2 x 7.5
+       2  Buffer  A4     15  P10      same                       2 x 7.5
+       3  Water   A4  10.01  P10      new, then new each stroke  1 x 5.01 + 1 x 5
+
+    Cover any blanks and put the reagents away. Then add the samples.
+       4  Weir    A1  10.01  P10      new, then new each stroke  1 x 5.01 + 1 x 5
+
+    TIPS
+    P10     5
+    In all  5
+
+    """
+  with_tool(() => {
+    expect run_command("-", input: source.replace("\n", "\r\n"))
+      == CommandResult { exit_code: 0, stdout, stderr: "-: warning: sample 'Ford' isn't tested\n" }
+  })
+}
+
 test "a mistake is reported with its line, and no plan is printed" with scenarios {
   with_tool(() => {
     write_file("survey", examples.source("test weir with pike"))

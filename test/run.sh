@@ -14,41 +14,38 @@ expect_exit() {
   fi
 }
 
+# Takes an example, and then all its warnings.
 expect_plan() {
-  expect_exit 0 "$PROGRAM" "$examples/$1.recipe" > out
-  diff "$examples/$1.plan" out
-}
-
-for example in survey comments control two-plates two-recipes; do
-  expect_plan $example
-  test ! -s err
-done
-
-expect_plan small-tubes
-test "$(cat err)" = "$examples/small-tubes.recipe: warning: recipe 'trout' has no blank from mix 3"
-
-expect_plan late-sample
-missed="sample 'mill' is declared below 'test all', and isn't tested with 'trout'"
-test "$(cat err)" = "$examples/late-sample.recipe: warning: $missed"
-
-# Takes an example with a `withdraw` line, and then all its warnings.
-expect_withdrawn() {
-  example=withdrawn/$1
+  example=$examples/$1
   shift
-  expect_plan "$example"
-  for warning; do echo "$examples/$example.recipe: warning: $warning"; done | diff - err
+  expect_exit 0 "$PROGRAM" "$example.recipe" > out
+  diff "$example.plan" out
+  for warning; do echo "$example.recipe: warning: $warning"; done | diff - err
 }
 
-expect_withdrawn one-plate "sample 'ford' isn't tested"
-expect_withdrawn short-sample "sample 'weir' isn't tested"
-expect_withdrawn two-recipes "sample 'ford' isn't tested" "sample 'lock' isn't tested"
-expect_withdrawn only-blanks "sample 'mill' isn't tested"
-expect_withdrawn only-control "sample 'mill' isn't tested"
-expect_withdrawn empty-plate "sample 'ford' isn't tested" "recipe 'trout' has no blank"
-expect_withdrawn small-tubes "sample 'weir' isn't tested"
-expect_withdrawn short-assay "sample 'ford' isn't tested" "recipe 'eel' isn't tested"
-expect_withdrawn short-assay-two-plates "sample 'ford' isn't tested" "recipe 'eel' has no blank"
-expect_withdrawn blank-in-each-tube "sample 'ford' isn't tested" "recipe 'eel' isn't tested"
+expect_plan survey
+expect_plan comments
+expect_plan control
+expect_plan two-plates
+expect_plan two-recipes
+expect_plan tiny-probe
+expect_plan small-tubes "recipe 'trout' has no blank from mix 3"
+expect_plan late-sample "sample 'mill' is declared below 'test all', and isn't tested with 'trout'"
+
+expect_plan withdrawn/one-plate "sample 'ford' isn't tested"
+expect_plan withdrawn/short-sample "sample 'weir' isn't tested"
+expect_plan withdrawn/two-recipes "sample 'ford' isn't tested" "sample 'lock' isn't tested"
+expect_plan withdrawn/only-blanks "sample 'mill' isn't tested"
+expect_plan withdrawn/only-control "sample 'mill' isn't tested"
+expect_plan withdrawn/empty-plate "sample 'ford' isn't tested" "recipe 'trout' has no blank"
+expect_plan withdrawn/small-tubes "sample 'weir' isn't tested"
+expect_plan withdrawn/short-assay "sample 'ford' isn't tested" "recipe 'eel' isn't tested"
+expect_plan withdrawn/short-assay-two-plates "sample 'ford' isn't tested" "recipe 'eel' has no blank"
+expect_plan withdrawn/blank-in-each-tube "sample 'ford' isn't tested" "recipe 'eel' isn't tested"
+expect_plan withdrawn/blank-stays \
+  "sample 'ford' isn't tested" "recipe 'trout' has no blank from mix 2" "recipe 'eel' isn't tested"
+expect_plan withdrawn/control \
+  "sample 'ford' isn't tested" "sample 'eel-dna' isn't tested" "recipe 'pike' isn't tested"
 
 # Takes an example, a change to it, and the message that it's then refused with.
 expect_refused() {
@@ -65,6 +62,12 @@ expect_refused comments 's/^#   eel/  eel/' "changed:15: only a recipe's lines a
 expect_refused withdrawn/short-assay 's/have 25/have 20/' \
   "changed: there isn't enough in these tubes:
   trout-assay has 20 µL, but needs 30 µL (20 µL drawn, 10 µL unusable)"
+expect_refused withdrawn/control 's/withdraw eel-dna, ford/withdraw eel-dna/' \
+  "changed:21: 'eel-dna' can't be withdrawn, since it's a control for recipe 'eel', which is still tested"
+expect_refused tiny-probe '/buffer 1 uL/d' \
+  "changed:7: no pipette can measure 0.03 µL of probe for recipe 'trout', even in a mix that fills a tube"
+expect_refused tiny-probe '/water 100 uL/d; s/buffer 1 uL/buffer 0.2 uL/; s/0.03 uL/0.2 uL/' \
+  "changed:7: no pipette can measure 0.2 µL of buffer for recipe 'trout', and no way was found to premix it"
 
 sed 's/have 50 uL/have 12 uL/' "$examples/survey.recipe" > short
 expect_exit 1 "$PROGRAM" - < short > out
