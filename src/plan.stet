@@ -5,13 +5,11 @@ import ./experiment { Experiment }
 import ./layout { Reaction }
 import ./liquids
 import ./pipettes
-import ./sizing
 import ./spreading { Share }
 import ./supplies { Supply }
-import ./syntax { Mistake }
 import ./tips { Step }
-import ./transfers { Source, Transfer }
-import ./volume
+import ./transfers { Transfer }
+import ./unmeasurable
 import ./vouching { TubeUse }
 import ./withdrawal
 
@@ -356,7 +354,7 @@ fn finish_plate(
 
   proof empty_wells_get_nothing(experiment, wells, moves)
   steps = tips.assign(moves, experiment.equipment.pipettes) catch e {
-    fail unmeasurable(experiment, wells, e.transfer)
+    fail unmeasurable.refusal(experiment, wells, e.transfer)
   }
 
   tip_counts = tips.count(steps, experiment.equipment.pipettes.size)
@@ -370,40 +368,3 @@ proof fn empty_wells_get_nothing(experiment: Experiment, wells: [Reaction?], mov
     if transfer.to is :well(well) and well < wells.size { wells[well] is not none }
   }
 }
-
-fn unmeasurable(experiment: Experiment, wells: [Reaction?], transfer: Transfer) -> Mistake {
-  :well(well) = transfer.to else panic("a mix is sized so that its parts can be measured")
-  reaction = wells[well] else panic("only an assigned well receives anything")
-  recipe = experiment.recipes[reaction.recipe]
-
-  // What fills the sample's place is never premixed.
-  var from = transfer.from, amount = transfer.volume, excuse = ""
-  if amount != recipe.sample_volume {
-    excuse = ", and no way was found to premix it"
-
-    // The first transfer to fail may be one that a mix could have made, but for another.
-    if recipe.doses.first_where(
-      dose => sizing.is_beyond_any_mix(dose, recipe, experiment.equipment)
-    ) is some(dose) {
-      (from, amount) = (:reagent(:ingredient(dose.ingredient)), dose.volume)
-      excuse = ", even in a mix that fills a tube"
-    }
-  }
-
-  what = "{volume.show(amount)} of {source_name(experiment, from)}"
-  Mistake {
-    line: recipe.line,
-    message: "no pipette can measure {what} for recipe '{recipe.name}'{excuse}",
-  }
-}
-
-pub fn source_name(experiment: Experiment, source: Source) -> Text {
-  match source {
-    :reagent(:ingredient(ingredient)) => experiment.ingredients[ingredient].name
-    :reagent(:mix(tube)) => mix_name(tube)
-    :sample(sample) => experiment.samples[sample].name
-  }
-}
-
-// The space keeps it apart from every name that a file can declare.
-pub fn mix_name(tube: Size) -> Text { "mix {tube + 1}" }

@@ -1,13 +1,13 @@
 // Prints a plan, for a technician to follow at the bench.
 import unicode
 import ./experiment { Experiment }
-import ./layout
+import ./labels
 import ./pipettes { Strokes }
 import ./plan { Plan, PlatePlan }
 import ./plate_map
 import ./supplies { Supply }
 import ./tips { Step }
-import ./transfers { Target, Transfer }
+import ./transfers { Transfer }
 import ./volume { Volume }
 
 pub fn text(experiment: Experiment, plan: Plan) -> Text {
@@ -74,7 +74,7 @@ fn instruction(stage: Stage, previous: Stage?, steps: [Step]) -> Text {
     :mix(tube) => {
       made =
         steps.sum(step => if step.transfer.to == :mix(tube) { step.transfer.volume } else { 0 })
-      "Make {volume.show(made)} of {plan.mix_name(tube)} in an empty tube, and vortex it at the end."
+      "Make {volume.show(made)} of {labels.mix_name(tube)} in an empty tube, and vortex it at the end."
     }
     :reagents => "Put the reagents in the wells."
     :samples => "{clear_the_bench} Then add the samples."
@@ -88,8 +88,8 @@ fn transfer_list(experiment: Experiment, steps: [Step]) -> Text {
   for at, step in steps {
     rows.push([
       "{at + 1}",
-      plan.source_name(experiment, step.transfer.from),
-      target_name(experiment, step.transfer.to),
+      labels.source_name(experiment, step.transfer.from),
+      labels.target_name(experiment, step.transfer.to),
       volume.digits(step.transfer.volume),
       experiment.equipment.pipettes[step.strokes.pipette].name,
       tips_text(step, is_kept: at > 0 and steps[at - 1].last_tip == step.first_tip),
@@ -112,13 +112,6 @@ fn transfer_list(experiment: Experiment, steps: [Step]) -> Text {
   }
 
   list
-}
-
-fn target_name(experiment: Experiment, target: Target) -> Text {
-  match target {
-    :mix(tube) => plan.mix_name(tube)
-    :well(well) => layout.well_name(experiment.equipment.plate, well)
-  }
 }
 
 // Says whether a step starts with a new tip, and whether it takes another for each later stroke.

@@ -1,6 +1,7 @@
 // Points out what's allowed in a recipe file, but is more likely to have been forgotten, and the
 // tubes of mix that no blank vouches for.
 import ./experiment { Experiment }
+import ./labels
 import ./layout { Reaction }
 import ./plan { Plan }
 
@@ -50,5 +51,5 @@ fn about_samples(experiment: Experiment, reactions: Set<Reaction>) -> List<Text>
 
 fn about_blanks(name: Str, unvouched: [Size]?) -> List<Text> {
   tubes = unvouched else return ["recipe '{name}' has no blank"]
-  tubes.sorted().map(tube => "recipe '{name}' has no blank from {plan.mix_name(tube)}")
+  tubes.sorted().map(tube => "recipe '{name}' has no blank from {labels.mix_name(tube)}")
 }
