@@ -52,6 +52,14 @@ pub data Experiment {
   requests: List<Request> = [],
 }
 
+// What the file asks for without its `withdraw` lines.
+pub fn Experiment.before_withdrawals(self) -> Experiment {
+  claim result.withdrawn.is_empty()
+  claim identical(Experiment { ..result, withdrawn: @withdrawn }, self)
+
+  Experiment { ..self, withdrawn: Map() }
+}
+
 // All that a well of this recipe holds.
 pub fn Recipe.total(self) -> Volume { @doses.sum(dose => dose.volume) + @sample_volume }
 

@@ -33,18 +33,12 @@ pub data Plan { plates: List<PlatePlan>, supplies: List<Supply>, tip_counts: Lis
 // The mixes are chosen afresh after a withdrawal, unless that's worse than keeping the plan that
 // the file had before it.
 pub fn compile(experiment: Experiment) -> Plan {
-  claim if succeeds { result.is_sound(experiment) }
-
-  // The plates are filled by these two calls, which withdrawal.stet proves to ignore `withdraw`.
   claim if succeeds {
-    result.plates.map(plate => plate.share) == spreading.split(experiment)
-      and every plate in result.plates {
-        plate.laid_out == layout.assign(experiment, plate.share.requests())
-      }
+    result.is_sound(experiment) and result.is_laid_out_for(experiment)
   }
 
   // withdrawing_costs_nothing rests on these two.
-  spec whole = Experiment { ..experiment, withdrawn: Map() }
+  spec whole = experiment.before_withdrawals()
   claim if succeeds and experiment.withdrawn.is_empty() {
     afresh(experiment) succeeds and identical(result, afresh(experiment))
   }
@@ -59,9 +53,7 @@ pub fn compile(experiment: Experiment) -> Plan {
 
   if experiment.withdrawn.is_empty() { return afresh(experiment) }
 
-  earlier = afresh(Experiment { ..experiment, withdrawn: Map() }) catch _ {
-    return afresh(experiment)
-  }
+  earlier = afresh(experiment.before_withdrawals()) catch _ { return afresh(experiment) }
 
   // The plates have room, so this can only fail for its mixes, or for a control that `kept` refuses
   // too.

@@ -139,7 +139,7 @@ fn is_left(target: Target, wells: [Reaction?], tubes: Set<Size>) -> Bool {
 
 // The plates are filled, or refused for lack of room, as if nothing were withdrawn.
 pub proof fn fills_plates_alike(experiment: Experiment, requests: [Request]) {
-  spec whole = Experiment { ..experiment, withdrawn: Map() }
+  spec whole = experiment.before_withdrawals()
   claim (spreading.split(experiment) catch _ { [] }) == (spreading.split(whole) catch _ { [] })
   claim (layout.assign(experiment, requests) catch _ { [] })
     == (layout.assign(whole, requests) catch _ { [] })

@@ -3,12 +3,8 @@ part of plan
 
 // Chooses each plate's mixes for the wells that it has left.
 fn afresh(experiment: Experiment) -> Plan {
-  claim if succeeds { result.is_sound(experiment) }
   claim if succeeds {
-    result.plates.map(plate => plate.share) == spreading.split(experiment)
-      and every plate in result.plates {
-        plate.laid_out == layout.assign(experiment, plate.share.requests())
-      }
+    result.is_sound(experiment) and result.is_laid_out_for(experiment)
   }
 
   var plates = List<PlatePlan>(), next_tube: Size = 0
@@ -30,7 +26,7 @@ fn afresh(experiment: Experiment) -> Plan {
 
 // The plan from before the withdrawal, less all that only served the withdrawn samples' wells.
 fn kept(experiment: Experiment, earlier: Plan) -> Plan {
-  proved require earlier.is_sound(Experiment { ..experiment, withdrawn: Map() })
+  proved require earlier.is_sound(experiment.before_withdrawals())
   claim if succeeds {
     result.is_sound(experiment) and result.draws_no_more_than(earlier)
   }

@@ -125,6 +125,15 @@ spec fn Plan.is_sound(self, experiment: Experiment) -> Bool {
     and @has_sound_totals(experiment)
 }
 
+// The plates are filled by these two calls, which withdrawal.stet proves to ignore `withdraw`.
+spec fn Plan.is_laid_out_for(self, experiment: Experiment) -> Bool {
+  spreading.split(experiment) returns shares
+    and @plates.map(plate => plate.share) == shares
+    and every plate in @plates {
+      layout.assign(experiment, plate.share.requests()) returns wells and plate.laid_out == wells
+    }
+}
+
 spec fn Plan.draws_no_more_than(self, earlier: Plan) -> Bool {
   supplies.draws_no_more(moves_of(@plates), moves_of(earlier.plates))
 }
@@ -134,7 +143,7 @@ spec fn Plan.draws_no_more_than(self, earlier: Plan) -> Bool {
 pub proof fn withdrawing_costs_nothing(experiment: Experiment) {
   require not experiment.withdrawn.is_empty()
 
-  spec whole = Experiment { ..experiment, withdrawn: Map() }
+  spec whole = experiment.before_withdrawals()
   claim if compile(whole) returns _ and compile(experiment) fails {
     withdrawal.names_a_control(experiment)
   }
