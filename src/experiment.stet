@@ -20,13 +20,9 @@ pub data Heading { name: Text, recipe: Size?, is_base: Bool, is_for_all: Bool }
 // What fills a recipe's place for a sample. A blank names the ingredient that stands in for one.
 pub type Subject = sample(Size) | blank(Size)
 
-pub fn Subject.is_among(self, samples: Set<Size>) -> Bool {
-  self is :sample(sample) and samples.has(sample)
-}
-
 pub type Repeats = Int where 1 <= it <= max_wells
 
-// The word that a request's line begins with.
+// What a well is for, which is the word that its request's line begins with.
 pub type Purpose = test | control | blank
 
 // Asks for `repeats` wells of each subject with each recipe.
@@ -50,6 +46,17 @@ pub data Experiment {
   // In the order of the file, which `recipes` needn't be.
   headings: List<Heading> = [],
   requests: List<Request> = [],
+}
+
+pub fn Experiment.purpose_of(self, subject: Subject) -> Purpose {
+  match subject {
+    :sample(sample) => if @controls.has(sample) { :control } else { :test }
+    :blank(_) => :blank
+  }
+}
+
+pub fn Experiment.is_withdrawn(self, subject: Subject) -> Bool {
+  subject is :sample(sample) and @withdrawn.has(sample)
 }
 
 // What the file asks for without its `withdraw` lines.

@@ -1,7 +1,7 @@
 // Assigns wells. Controls and then the other samples fill the plate row by row from A1, and blanks
 // take its last wells, to keep them as far from splashes as the plate allows.
 import ./equipment { Plate }
-import ./experiment { Experiment, Request, Subject }
+import ./experiment { Experiment, Purpose, Request, Subject }
 import ./syntax { Mistake }
 
 // What one well is for.
@@ -51,7 +51,7 @@ pub fn assign(experiment: Experiment, requests: [Request]) -> List<Reaction?> {
   var reactions = List<Reaction>()
   for request in requests { reactions.append(reactions_of(request)) }
 
-  place(reactions, experiment.controls, plate.size())
+  place(experiment, reactions, plate.size())
 }
 
 fn reactions_of(request: Request) -> List<Reaction> {
@@ -86,7 +86,7 @@ fn reactions_of(request: Request) -> List<Reaction> {
   reactions
 }
 
-fn place(reactions: [Reaction], controls: Set<Size>, plate_size: Size) -> List<Reaction?> {
+fn place(experiment: Experiment, reactions: [Reaction], plate_size: Size) -> List<Reaction?> {
   require reactions.size <= plate_size
 
   // Each reaction gets one well of the plate, and no well gets anything else.
@@ -97,15 +97,35 @@ fn place(reactions: [Reaction], controls: Set<Size>, plate_size: Size) -> List<R
 
   var first = List<Reaction?>(), wells = List<Reaction?>(), blanks = List<Reaction?>()
   for reaction in reactions {
-    match reaction.subject {
-      :sample(sample) if controls.has(sample) => first.push(reaction)
-      :sample(_) => wells.push(reaction)
-      :blank(_) => blanks.push(reaction)
+    match experiment.purpose_of(reaction.subject) {
+      :control => first.push(reaction)
+      :test => wells.push(reaction)
+      :blank => blanks.push(reaction)
     }
   }
 
   wells.grow_by(plate_size - reactions.size, none)
   first + wells + blanks
+}
+
+// The recipes that have one of these wells for this purpose.
+pub fn recipes_with(experiment: Experiment, wells: [Reaction?], purpose: Purpose) -> Set<Size> {
+  claim every recipe: Size {
+    result.has(recipe) == any well in wells {
+      well is some(reaction)
+        and reaction.recipe == recipe
+        and experiment.purpose_of(reaction.subject) == purpose
+    }
+  }
+
+  var recipes = Set<Size>()
+  for well in wells {
+    if well is some(reaction) and experiment.purpose_of(reaction.subject) == purpose {
+      recipes.add(reaction.recipe)
+    }
+  }
+
+  recipes
 }
 
 const letters: Str = "ABCDEFGHIJKLMNOPQRSTUVWXYZ"

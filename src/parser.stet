@@ -65,16 +65,19 @@ pub fn parse(text: Str) -> Experiment {
 
 // This waits for the end of the file, since a `control` line may be below a `test` line.
 fn keep_controls_out_of_tests(edit experiment: Experiment, lines_with_all: Set<Int>) {
-  controls = experiment.controls
-  for edit request in experiment.requests {
+  for at in 0..experiment.requests.size {
+    request = experiment.requests[at]
     if request.purpose != :test { continue }
+
     line = request.line
     if lines_with_all.has(line) {
-      request.subjects.retain(subject => not subject.is_among(controls))
-      if request.subjects.is_empty() {
+      samples = request.subjects.filter(subject => experiment.purpose_of(subject) == :test)
+      if samples.is_empty() {
         fail Mistake { line, message: "no sample is declared above, apart from controls" }
       }
-    } else if request.subjects.first_where(subject => subject.is_among(controls))
+
+      experiment.requests[at].subjects = samples
+    } else if request.subjects.first_where(subject => experiment.purpose_of(subject) == :control)
         is some(:sample(control)) {
       name = experiment.samples[control].name
       fail Mistake { line, message: "'{name}' is a control, so it can't be on a 'test' line" }

@@ -6,10 +6,6 @@ import ./supplies
 import ./syntax { Mistake }
 import ./transfers { Target, Transfer }
 
-fn is_withdrawn(experiment: Experiment, subject: Subject) -> Bool {
-  subject is :sample(sample) and experiment.withdrawn.has(sample)
-}
-
 // A withdrawn sample's wells are empty, and every other well is as it was laid out.
 pub spec fn moves_no_other_well(
   experiment: Experiment,
@@ -57,46 +53,37 @@ pub spec fn names_a_control(experiment: Experiment) -> Bool {
 }
 
 // Empties their wells, and leaves every other where it is.
-pub fn wells_left(experiment: Experiment, laid_out: [Reaction?]) -> List<Reaction?> {
-  claim moves_no_other_well(experiment, laid_out, result)
-
-  laid_out.map(well => {
-    reaction = try well
-    if is_withdrawn(experiment, reaction.subject) { none } else { reaction }
-  })
-}
-
+//
 // A plate can't be read without the controls of a recipe that it tests. So a control may only be
 // withdrawn along with all the samples that its recipes are tested on.
-pub fn check_controls(experiment: Experiment, laid_out: [Reaction?]) {
+pub fn wells_left(experiment: Experiment, laid_out: [Reaction?]) -> List<Reaction?> {
   claim succeeds == keeps_controls(experiment, laid_out)
+  claim if succeeds { moves_no_other_well(experiment, laid_out, result) }
 
-  var tested = Set<Size>()
-  for at, well in laid_out {
-    invariant every recipe: Size {
-      tested.has(recipe) == still_tests(experiment, laid_out[..at], recipe)
-    }
+  wells = laid_out.map(well => {
+    reaction = try well
+    if experiment.is_withdrawn(reaction.subject) { none } else { reaction }
+  })
 
-    if well is some(reaction)
-        and reaction.subject is :sample(sample)
-        and not experiment.controls.has(sample)
-        and not experiment.withdrawn.has(sample) {
-      tested.add(reaction.recipe)
+  still_tested = layout.recipes_with(experiment, wells, :test)
+  for well in laid_out {
+    reaction = well else continue
+    if experiment.purpose_of(reaction.subject) == :control
+        and experiment.is_withdrawn(reaction.subject)
+        and still_tested.has(reaction.recipe) {
+      fail control_is_needed(experiment, reaction)
     }
   }
 
-  for well in laid_out {
-    if well is some(reaction)
-        and reaction.subject is :sample(sample)
-        and experiment.controls.has(sample)
-        and experiment.withdrawn.get(sample) is some(line)
-        and tested.has(reaction.recipe) {
-      fail Mistake {
-        line,
-        message: "'{experiment.samples[sample].name}' can't be withdrawn, since it's a control for "
-          + "recipe '{experiment.recipes[reaction.recipe].name}', which is still tested",
-      }
-    }
+  wells
+}
+
+fn control_is_needed(experiment: Experiment, reaction: Reaction) -> Mistake {
+  :sample(control) = reaction.subject else panic("a control is a sample")
+  Mistake {
+    line: experiment.withdrawn[control],
+    message: "'{experiment.samples[control].name}' can't be withdrawn, since it's a control for "
+      + "recipe '{experiment.recipes[reaction.recipe].name}', which is still tested",
   }
 }
 
@@ -104,7 +91,7 @@ pub fn check_controls(experiment: Experiment, laid_out: [Reaction?]) {
 // is dropped, or its recipes would still sway the choice of mixes.
 pub fn requests_left(experiment: Experiment, take requests: List<Request>) -> List<Request> {
   for edit request in requests {
-    request.subjects.retain(subject => not is_withdrawn(experiment, subject))
+    request.subjects.retain(subject => not experiment.is_withdrawn(subject))
   }
 
   requests.retain(request => not request.subjects.is_empty())

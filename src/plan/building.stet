@@ -14,7 +14,6 @@ fn afresh(experiment: Experiment) -> Plan {
     invariant every plate in plates { plate.makes_tubes_in(0, next_tube) }
 
     laid_out = layout.assign(experiment, share.requests())
-    withdrawal.check_controls(experiment, laid_out)
     wells = withdrawal.wells_left(experiment, laid_out)
     requests = withdrawal.requests_left(experiment, share.requests())
     moves = transfers.list(experiment, wells, batches.fills(experiment, requests, wells))
@@ -45,7 +44,6 @@ fn kept(experiment: Experiment, earlier: Plan) -> Plan {
     invariant supplies.draws_no_more(moves_of(plates), moves_of(earlier.plates[..at]))
 
     prove plate.wells == plate.laid_out
-    withdrawal.check_controls(experiment, plate.wells)
     wells = withdrawal.wells_left(experiment, plate.wells)
     moves = withdrawal.moves_left(wells, plate.steps.map(step => step.transfer))
     prove every step in plate.steps {
