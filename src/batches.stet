@@ -1,7 +1,7 @@
 // Works backward from the wells to the tubes of mix that supply them, and from those to the mixes
 // and ingredients that go into them.
 import ./equipment { Equipment }
-import ./experiment { Experiment, Recipe, Request, recipes_in }
+import ./experiment { Experiment, Recipe, Request }
 import ./factoring { Factoring, Part }
 import ./layout { Reaction }
 import ./packing { Draw, Mix }
@@ -19,14 +19,14 @@ type Planner {
 }
 
 // Returns every transfer of a reagent, apart from the blanks' stand-ins, in the order of doing
-// them. `wells` is the plate for these requests.
+// them. `wells` is what's left of the plate for these requests.
 pub fn fills(
   experiment: Experiment,
   requests: [Request],
   take wells: List<Reaction?>,
 ) -> List<Fill> {
   // Even a recipe with no wells would sway the factoring, so the plate's own are numbered afresh.
-  named = recipes_in(requests).keys()
+  named = layout.recipes_on(wells, requests)
   var positions = Map<Size, Size>()
   for at, recipe in named { positions[recipe] = at }
   for edit well in wells {

@@ -108,6 +108,19 @@ fn place(experiment: Experiment, reactions: [Reaction], plate_size: Size) -> Lis
   first + wells + blanks
 }
 
+// The recipes that these wells have, in the order that the requests first ask for one of those
+// wells. That order settles ties between mixes. The wells alone don't give it, since the controls
+// and blanks are moved to the ends of the plate.
+pub fn recipes_on(wells: [Reaction?], requests: [Request]) -> List<Size> {
+  subjects = Set.of(wells.filter_map(well => well?.subject))
+  var recipes = Set<Size>()
+  for request in requests {
+    if request.subjects.any(subject => subjects.has(subject)) { recipes.extend(request.recipes) }
+  }
+
+  recipes.keys()
+}
+
 // The recipes that have one of these wells for this purpose.
 pub fn recipes_with(experiment: Experiment, wells: [Reaction?], purpose: Purpose) -> Set<Size> {
   claim every recipe: Size {

@@ -1,5 +1,5 @@
 // Takes the withdrawn samples off a plate, once it has been laid out as if there were none.
-import ./experiment { Experiment, Request, Subject }
+import ./experiment { Experiment, Request }
 import ./layout { Reaction }
 import ./spreading
 import ./supplies
@@ -85,17 +85,6 @@ fn control_is_needed(experiment: Experiment, reaction: Reaction) -> Mistake {
     message: "'{experiment.samples[control].name}' can't be withdrawn, since it's a control for "
       + "recipe '{experiment.recipes[reaction.recipe].name}', which is still tested",
   }
-}
-
-// The requests that would ask for just the wells that are left. One that has lost all its samples
-// is dropped, or its recipes would still sway the choice of mixes.
-pub fn requests_left(experiment: Experiment, take requests: List<Request>) -> List<Request> {
-  for edit request in requests {
-    request.subjects.retain(subject => not experiment.is_withdrawn(subject))
-  }
-
-  requests.retain(request => not request.subjects.is_empty())
-  requests
 }
 
 // Takes out the transfers into wells that are now empty, and into any tube of mix that nothing then

@@ -13,9 +13,9 @@ fn afresh(experiment: Experiment) -> Plan {
     invariant plates.map(plate => plate.share) == spread[..at]
     invariant every plate in plates { plate.makes_tubes_in(0, next_tube) }
 
-    laid_out = layout.assign(experiment, share.requests())
+    requests = share.requests()
+    laid_out = layout.assign(experiment, requests)
     wells = withdrawal.wells_left(experiment, laid_out)
-    requests = withdrawal.requests_left(experiment, share.requests())
     moves = transfers.list(experiment, wells, batches.fills(experiment, requests, wells))
     plates.push(finish_plate(experiment, proof_only(share), laid_out, wells, moves, edit next_tube))
   }
