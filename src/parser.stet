@@ -86,10 +86,10 @@ fn keep_controls_out_of_tests(edit experiment: Experiment, lines_with_all: Set<I
 }
 
 fn check_controlled_recipes(experiment: Experiment) {
-  tested = recipes_in(experiment.requests.filter(request => request.purpose == :test))
+  on_test_lines = recipes_in(experiment.requests.filter(request => request.purpose == :test))
   for request in experiment.requests {
     if request.purpose != :control { continue }
-    untested = request.recipes.first_where(recipe => not tested.has(recipe)) else continue
+    untested = request.recipes.first_where(recipe => not on_test_lines.has(recipe)) else continue
     name = experiment.recipes[untested].name
     fail Mistake {
       line: request.line,

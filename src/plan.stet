@@ -4,7 +4,7 @@ part plan/building, plan/rules
 
 import ./audit
 import ./batches
-import ./experiment { Experiment }
+import ./experiment { Experiment, Purpose }
 import ./layout { Reaction }
 import ./liquids
 import ./pipettes
@@ -24,6 +24,7 @@ pub data PlatePlan {
   wells: List<Reaction?>,
   steps: List<Step>,
   tip_counts: List<Int>,
+  // The tubes of mix that fill a recipe's sample wells, and reach none of its blanks.
   unvouched: Set<TubeUse>,
 }
 
@@ -58,32 +59,37 @@ pub fn compile(experiment: Experiment) -> Plan {
   // The plates have room, so this can only fail for its mixes, or for a control that `kept` refuses
   // too.
   fresh = afresh(experiment) catch _ { return kept(experiment, earlier) }
-  if fresh.is_worse_than(earlier) { kept(experiment, earlier) } else { fresh }
+  if fresh.is_worse_than(earlier, experiment) { kept(experiment, earlier) } else { fresh }
 }
 
-fn Plan.is_worse_than(self, earlier: Plan) -> Bool {
-  before = earlier.tubes_without_a_blank()
+fn Plan.is_worse_than(self, earlier: Plan, experiment: Experiment) -> Bool {
   supplies.draws_more(all_moves(@plates), all_moves(earlier.plates))
-    // A withdrawal leaves every blank, so both plans have the same recipes here.
-    or @tubes_without_a_blank().any((recipe, tubes) => tubes.size > before[recipe].size)
+    or @has_more_unvouched_than(earlier, experiment)
 }
 
-// For each recipe that has a blank, the tubes of mix that its blanks don't vouch for.
-pub fn Plan.tubes_without_a_blank(self) -> Map<Size, List<Size>> {
-  var by_recipe = Map<Size, List<Size>>()
+// Whether some recipe gets more "no blank from mix" warnings. One with no blank at all gets none of
+// those, however many tubes it has.
+fn Plan.has_more_unvouched_than(self, earlier: Plan, experiment: Experiment) -> Bool {
+  var gained = Map<Size, Int>()
+  for used in @unvouched() { gained.get_or_insert(used.recipe, 0) += 1 }
+  for used in earlier.unvouched() { gained.get_or_insert(used.recipe, 0) -= 1 }
+
+  with_blanks = @recipes_with(experiment, :blank)
+  gained.any((recipe, tubes) => tubes > 0 and with_blanks.has(recipe))
+}
+
+pub fn Plan.unvouched(self) -> Set<TubeUse> {
+  var found = Set<TubeUse>()
+  for plate in @plates { found.add_all(plate.unvouched) }
+  found
+}
+
+// The recipes that have a well for this purpose, on any plate.
+pub fn Plan.recipes_with(self, experiment: Experiment, purpose: Purpose) -> Set<Size> {
+  var found = Set<Size>()
   for plate in @plates {
-    for well in plate.wells {
-      if well is some(reaction) and reaction.subject is :blank(_) {
-        by_recipe[reaction.recipe] = []
-      }
-    }
+    found.add_all(layout.recipes_with(experiment, plate.wells, purpose))
   }
 
-  for plate in @plates {
-    for used in plate.unvouched {
-      if edit by_recipe.get(used.recipe) is some(tubes) { tubes.push(used.tube) }
-    }
-  }
-
-  by_recipe
+  found
 }

@@ -54,10 +54,10 @@ pub fn split(experiment: Experiment) -> List<Share> {
     [tests]
   }
 
-  tested = recipes_in(tests)
+  on_test_lines = recipes_in(tests)
   List.filled_by(groups.size, at => Share {
     tests: groups[at],
-    checks: checks_for(groups[at], checks, tested, is_first: at == 0),
+    checks: checks_for(groups[at], checks, on_test_lines, is_first: at == 0),
   })
 }
 
@@ -70,10 +70,10 @@ fn find_breaks(
 ) -> List<Size> {
   size = experiment.equipment.plate.size()
   check_wells = wells_by_recipe(checks, experiment.recipes.size)
-  tested = recipes_in(tests)
+  on_test_lines = recipes_in(tests)
   var untested_blanks = 0
   for recipe, wells in check_wells {
-    if not tested.has(recipe) { untested_blanks += wells }
+    if not on_test_lines.has(recipe) { untested_blanks += wells }
   }
 
   var breaks = List<Size>(), placed = 0, plate = 1, room = size - untested_blanks
@@ -179,15 +179,16 @@ fn cut(sets: [Request], breaks: [Size]) -> List<List<Request>> {
 }
 
 // The controls and blanks of the recipes that these sets test. The first plate also gets those of
-// the recipes that aren't `tested` anywhere.
+// the recipes that aren't on any `test` line.
 fn checks_for(
   sets: [Request],
   checks: [Request],
-  tested: Set<Size>,
+  on_test_lines: Set<Size>,
   is_first: Bool,
 ) -> List<Request> {
   claim every reaction: Reaction {
-    belongs = names_recipe(sets, reaction.recipe) or (is_first and not tested.has(reaction.recipe))
+    belongs =
+      names_recipe(sets, reaction.recipe) or (is_first and not on_test_lines.has(reaction.recipe))
     asked_by(result, reaction) == if belongs { asked_by(checks, reaction) } else { 0 }
   }
 
@@ -195,12 +196,13 @@ fn checks_for(
   var kept = List<Request>()
   for at, request in checks {
     invariant every reaction: Reaction {
-      belongs = here.has(reaction.recipe) or (is_first and not tested.has(reaction.recipe))
+      belongs = here.has(reaction.recipe) or (is_first and not on_test_lines.has(reaction.recipe))
       asked_by(kept, reaction) == if belongs { asked_by(checks[..at], reaction) } else { 0 }
     }
 
-    recipes =
-      request.recipes.filter(recipe => here.has(recipe) or (is_first and not tested.has(recipe)))
+    recipes = request.recipes.filter(
+      recipe => here.has(recipe) or (is_first and not on_test_lines.has(recipe))
+    )
     if not recipes.is_empty() { kept.push(Request { ..request, recipes }) }
   }
 

@@ -5,35 +5,19 @@ import ./labels
 import ./layout { Reaction }
 import ./plan { Plan }
 
-pub fn find(experiment: Experiment, compiled: Plan) -> List<Text> {
-  reactions = compiled.plates.flat_map(plate => plate.wells.filter_map(well => well))
-  var warnings = about_samples(experiment, Set.of(reactions))
-
-  var tested = Set<Size>()
-  for reaction in reactions {
-    if reaction.subject is :sample(_) { tested.add(reaction.recipe) }
-  }
-
-  unvouched = compiled.tubes_without_a_blank()
-  for heading in experiment.headings {
-    if heading.recipe is some(recipe) and tested.has(recipe) {
-      warnings.append(about_blanks(heading.name, unvouched.get(recipe)))
-    } else if not heading.is_base {
-      warnings.push("recipe '{heading.name}' isn't tested")
-    }
-  }
-
-  warnings
+pub fn find(experiment: Experiment, plan: Plan) -> List<Text> {
+  about_samples(experiment, plan) + about_recipes(experiment, plan)
 }
 
-fn about_samples(experiment: Experiment, reactions: Set<Reaction>) -> List<Text> {
+fn about_samples(experiment: Experiment, plan: Plan) -> List<Text> {
+  reactions = Set.of(plan.plates.flat_map(plate => plate.wells.filter_map(well => well)))
   subjects = Set.of(reactions.map(reaction => reaction.subject))
   for_all = experiment.headings.filter(heading => heading.is_for_all)
   var warnings = List<Text>()
   for at, sample in experiment.samples {
     if not subjects.has(:sample(at)) {
       warnings.push("sample '{sample.name}' isn't tested")
-    } else if not experiment.controls.has(at) {
+    } else if experiment.purpose_of(:sample(at)) == :test {
       // It isn't withdrawn or a control, so it only misses a `test all` line by being below it.
       for heading in for_all {
         recipe = heading.recipe else panic("a `test` line names it")
@@ -49,7 +33,24 @@ fn about_samples(experiment: Experiment, reactions: Set<Reaction>) -> List<Text>
   warnings
 }
 
-fn about_blanks(name: Str, unvouched: [Size]?) -> List<Text> {
-  tubes = unvouched else return ["recipe '{name}' has no blank"]
-  tubes.sorted().map(tube => "recipe '{name}' has no blank from {labels.mix_name(tube)}")
+fn about_recipes(experiment: Experiment, plan: Plan) -> List<Text> {
+  with_samples = plan.recipes_with(experiment, :test).union(plan.recipes_with(experiment, :control))
+  with_blanks = plan.recipes_with(experiment, :blank)
+  unvouched = plan.unvouched().keys().group_by(used => used.recipe)
+  var warnings = List<Text>()
+  for heading in experiment.headings {
+    if heading.recipe is some(recipe) and with_samples.has(recipe) {
+      if not with_blanks.has(recipe) {
+        warnings.push("recipe '{heading.name}' has no blank")
+      } else if unvouched.get(recipe) is some(tubes) {
+        for used in tubes.sorted_by(each => each.tube) {
+          warnings.push("recipe '{heading.name}' has no blank from {labels.mix_name(used.tube)}")
+        }
+      }
+    } else if not heading.is_base {
+      warnings.push("recipe '{heading.name}' isn't tested")
+    }
+  }
+
+  warnings
 }
