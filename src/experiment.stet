@@ -14,8 +14,8 @@ pub data Dose { ingredient: Size, volume: Amount }
 pub data Recipe { name: Text, line: Int, doses: List<Dose>, sample_volume: Amount }
 
 // A `recipe` line. It only has a `recipe` in the experiment if a request names it. It `is_base` if
-// another is `from` it, and `is_for_all` if a `test all` line names it.
-pub data Heading { name: Text, recipe: Size?, is_base: Bool, is_for_all: Bool }
+// another is `from` it.
+pub data Heading { name: Text, recipe: Size?, is_base: Bool }
 
 // What fills a recipe's place for a sample. A blank names the ingredient that stands in for one.
 pub type Subject = sample(Size) | blank(Size)
@@ -32,6 +32,8 @@ pub data Request {
   subjects: List<Subject>,
   recipes: List<Size>,
   repeats: Repeats,
+  // Whether its line has `all` in place of a list of samples.
+  says_all: Bool = false,
 }
 
 pub data Experiment {

@@ -25,8 +25,6 @@ type Parser {
   used_drafts: Map<Size, Size> = Map(),
   // The drafts that others are `from`.
   bases: Set<Size> = Set(),
-  // The numbers of the lines that say `test all`.
-  lines_with_all: Set<Int> = Set(),
 }
   claim every draft, recipe in @used_drafts {
     draft < @drafts.size
@@ -57,20 +55,20 @@ pub fn parse(text: Str) -> Experiment {
     }
   }
 
-  keep_controls_out_of_tests(edit parser.experiment, parser.lines_with_all)
+  keep_controls_out_of_tests(edit parser.experiment)
   check_controlled_recipes(parser.experiment)
   parser.experiment.headings = parser.headings()
   parser.experiment
 }
 
 // This waits for the end of the file, since a `control` line may be below a `test` line.
-fn keep_controls_out_of_tests(edit experiment: Experiment, lines_with_all: Set<Int>) {
+fn keep_controls_out_of_tests(edit experiment: Experiment) {
   for at in 0..experiment.requests.size {
     request = experiment.requests[at]
     if request.purpose != :test { continue }
 
     line = request.line
-    if lines_with_all.has(line) {
+    if request.says_all {
       samples = request.subjects.filter(subject => experiment.purpose_of(subject) == :test)
       if samples.is_empty() {
         fail Mistake { line, message: "no sample is declared above, apart from controls" }
@@ -99,12 +97,10 @@ fn check_controlled_recipes(experiment: Experiment) {
 }
 
 fn Parser.headings(self) -> List<Heading> {
-  for_all = recipes_in(@experiment.requests.filter(request => @lines_with_all.has(request.line)))
   List.filled_by(@drafts.size, draft => Heading {
     name: @drafts[draft].name,
     recipe: @used_drafts.get(draft),
     is_base: @bases.has(draft),
-    is_for_all: @used_drafts.get(draft) is some(recipe) and for_all.has(recipe),
   })
 }
 
@@ -199,15 +195,15 @@ fn Parser.read_entry(self, take line: Line) -> Entry {
 }
 
 fn Parser.read_test(edit self, take line: Line) {
-  samples: List<Size> = if line.accept("all") {
+  says_all = line.accept("all")
+  samples: List<Size> = if says_all {
     if @experiment.samples.is_empty() { fail line.mistake("no sample is declared above") }
-    @lines_with_all.add(line.number)
     List.filled_by(@experiment.samples.size, sample => sample)
   } else {
     @read_list(edit line, :sample)
   }
 
-  @read_request(line, :test, samples.map(sample => Subject.sample(sample)))
+  @read_request(line, :test, samples.map(sample => Subject.sample(sample)), says_all)
 }
 
 fn Parser.read_control(edit self, take line: Line) {
@@ -246,7 +242,13 @@ fn Parser.read_list(self, edit line: Line, kind: Kind) -> List<Size> {
 }
 
 // Reads what follows the subjects of a test, a control or a blank.
-fn Parser.read_request(edit self, take line: Line, purpose: Purpose, take subjects: List<Subject>) {
+fn Parser.read_request(
+  edit self,
+  take line: Line,
+  purpose: Purpose,
+  take subjects: List<Subject>,
+  says_all: Bool = false,
+) {
   line.skip("with")
   named = @read_list(edit line, :recipe)
   repeats = if line.accept("repeats") {
@@ -257,7 +259,14 @@ fn Parser.read_request(edit self, take line: Line, purpose: Purpose, take subjec
 
   line.end()
   recipes = named.map(draft => @use_recipe(draft))
-  @experiment.requests.push(Request { purpose, line: line.number, subjects, recipes, repeats })
+  @experiment.requests.push(Request {
+    purpose,
+    line: line.number,
+    subjects,
+    recipes,
+    repeats,
+    says_all,
+  })
 }
 
 fn Parser.use_recipe(edit self, draft: Size) -> Size {

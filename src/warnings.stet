@@ -1,6 +1,6 @@
 // Points out what's allowed in a recipe file, but is more likely to have been forgotten, and the
 // tubes of mix that no blank vouches for.
-import ./experiment { Experiment }
+import ./experiment { Experiment, recipes_in }
 import ./labels
 import ./layout { Reaction }
 import ./plan { Plan }
@@ -12,7 +12,11 @@ pub fn find(experiment: Experiment, plan: Plan) -> List<Text> {
 fn about_samples(experiment: Experiment, plan: Plan) -> List<Text> {
   reactions = Set.of(plan.plates.flat_map(plate => plate.wells.filter_map(well => well)))
   subjects = Set.of(reactions.map(reaction => reaction.subject))
-  for_all = experiment.headings.filter(heading => heading.is_for_all)
+  named_with_all = recipes_in(experiment.requests.filter(request => request.says_all))
+  for_all = experiment.headings.filter(
+    heading => heading.recipe is some(recipe) and named_with_all.has(recipe)
+  )
+
   var warnings = List<Text>()
   for at, sample in experiment.samples {
     if not subjects.has(:sample(at)) {
