@@ -25,10 +25,14 @@ pub data Statement { keyword: Keyword, line: Line, body: List<Line> = [] }
 // The words of one line, and how many of them have been read.
 pub type Line { pub readonly number: Int, words: List<Text>, at: Size = 0 }
 
+// Where a line stands. A commented-out heading ends the recipe above it, so no more lines can join
+// that. But what comes next may still be a recipe's line that has lost its indent.
+type Place = in_recipe | after_recipe | elsewhere
+
 pub fn statements(text: Str) -> List<Statement> {
-  var found = List<Statement>(), is_in_recipe = false
+  var found = List<Statement>(), place = Place.elsewhere
   for at, source in with_plain_line_breaks(text.trim_prefix("\u{feff}")).lines() {
-    if is_commented_out_heading(source) { is_in_recipe = false }
+    if place == :in_recipe and is_commented_out_heading(source) { place = :after_recipe }
 
     code = without_comment(source, number: at + 1)
     words = unicode.words(code.replace(",", " , ")).map(word => copy word)
@@ -36,19 +40,18 @@ pub fn statements(text: Str) -> List<Statement> {
     if line.is_done() { continue }
 
     if code.chars.first() is some(first) and first.is_space() {
-      if not is_in_recipe { fail line.mistake("only a recipe's lines are indented") }
+      if place != :in_recipe { fail line.mistake("only a recipe's lines are indented") }
       found[found.size - 1].body.push(line)
     } else {
       keyword = line.keyword()
 
       // 5uL is a name too, so `sample 5uL` would otherwise declare a sample.
-      follows_recipe = found.last()?.keyword == :recipe
-      if follows_recipe and keyword == :sample and has_only_a_volume_left(line) {
+      if place != :elsewhere and keyword == :sample and has_only_a_volume_left(line) {
         fail line.mistake("this looks like a line of the recipe above, but it isn't indented")
       }
 
       found.push(Statement { keyword, line })
-      is_in_recipe = keyword == :recipe
+      place = if keyword == :recipe { :in_recipe } else { :elsewhere }
     }
   }
 
