@@ -1,12 +1,12 @@
 // Works backward from the wells to the tubes of mix that supply them, and from those to the mixes
 // and ingredients that go into them.
 import ./equipment { Equipment }
-import ./experiment { Experiment, Recipe, Request }
-import ./factoring { Factoring, Part }
+import ./experiment { Experiment, Request }
+import ./factoring { Part }
 import ./layout { Reaction }
 import ./packing { Draw, Mix }
-import ./pipettes
-import ./sizing { Load }
+import ./premixing { Premixes }
+import ./sizing
 import ./transfers { Fill, Reagent }
 import ./volume { Amount }
 
@@ -33,47 +33,11 @@ pub fn fills(
     if edit well is some(reaction) { reaction.recipe = positions[reaction.recipe] }
   }
 
-  plan_fills(named.map(recipe => experiment.recipes[recipe]), wells, experiment.equipment)
-}
-
-fn plan_fills(recipes: [Recipe], wells: [Reaction?], equipment: Equipment) -> List<Fill> {
-  var factored = factoring.factor(recipes, well_counts(recipes.size, wells))
-  for recipe in 0..recipes.size {
-    // A part that's too small for a pipette can only reach its wells in a mix.
-    if not sizing.can_make(factored.mixtures[recipe].parts, 1, equipment) {
-      factored.premix_whole(recipe)
-    }
-  }
-
-  var limits = tube_limits(edit factored, equipment)
-  for at, recipe in recipes {
-    if sizing.can_make(factored.mixtures[at].parts, 1, equipment) { continue }
-
-    // Its mixes didn't work out, but its ingredients may do without them, or with another.
-    factored.unmix(at, recipe)
-    (parts, limit) = find_premix(factored.mixtures[at].parts, equipment) else continue
-    mix = factored.premix(at, parts)
-    limits[mix] = limit
-  }
-
-  var planner = Planner { equipment }
-  for well, assigned in wells {
-    reaction = assigned else continue
-    draw = Draw { to: :well(well), portions: 1, reaction }
-    planner.supply(factored.mixtures[reaction.recipe].parts, draw)
-  }
-
-  for at in reverse factored.mixes() {
-    draws = planner.waiting.swap_remove(at) else continue
-    var mix = Mix { parts: factored.mixtures[at].parts, limit: limits[at] }
-    if packing.keeps_blanks_apart(draws, mix, equipment)
-        and with_room_for_two(mix.parts, factored, limits, equipment) is some(roomier) {
-      mix = roomier
-    }
-
-    planner.plan_mix(mix, draws)
-  }
-
+  recipes = named.map(recipe => experiment.recipes[recipe])
+  premixes = premixing.choose(recipes, well_counts(recipes.size, wells), experiment.equipment)
+  var planner = Planner { equipment: experiment.equipment }
+  planner.plan_wells(wells, premixes)
+  planner.plan_mixes(premixes)
   in_bench_order(planner.fills, planner.tube_count)
 }
 
@@ -86,96 +50,23 @@ fn well_counts(recipe_count: Size, wells: [Reaction?]) -> List<Int> {
   counts
 }
 
-// Returns the most portions of each mix that one tube may be made with, and dissolves a mix if no
-// tube of it could supply a well. Within these limits, planning a mix can't fail.
-fn tube_limits(edit factored: Factoring, equipment: Equipment) -> Map<Size, Int> {
-  var limits = Map<Size, Int>()
-  for mix in factored.mixes() {
-    if tube_limit(factored.mixtures[mix].parts, limits, equipment) is some(limit) {
-      limits[mix] = limit
-    } else {
-      factored.dissolve(mix)
-    }
-  }
-
-  limits
-}
-
-// `limits` has to have those of the mixes that go into this one.
-fn tube_limit(parts: [Part], limits: Map<Size, Int>, equipment: Equipment) -> Int? {
-  portion = factoring.portion(parts)
-  var most = equipment.tubes.capacity.units / portion.units
-
-  // What a tube takes of another mix has to come from a single tube of that.
-  for part in parts {
-    if part.component is :mix(inner) {
-      most = min(most, sizing.usable_portions(limits[inner], part.volume, equipment))
-    }
-  }
-
-  least = sizing.portions_needed(Load { for_wells: 1 }, portion, equipment)
-  sizing.largest_batch(parts, least, most, equipment)
-}
-
-// The mixes that go into a tube can be all that stops it from serving two wells. This does without
-// one after another, starting with the largest, since a tube of that has the fewest portions.
-fn with_room_for_two(
-  take parts: List<Part>,
-  factored: Factoring,
-  limits: Map<Size, Int>,
-  equipment: Equipment,
-) -> Mix? {
-  loop {
-    largest = try parts.filter(part => part.component is :mix(_)).max_by(part => part.volume)
-    :mix(inner) = largest.component else never
-    parts = parts.filter(part => part != largest) + factored.mixtures[inner].parts
-    limit = tube_limit(parts, limits, equipment) else continue
-    mix = Mix { parts, limit }
-    if mix.can_serve_two(equipment) { return mix }
+fn Planner.plan_wells(edit self, wells: [Reaction?], premixes: Premixes) {
+  for well, assigned in wells {
+    reaction = assigned else continue
+    draw = Draw { to: :well(well), portions: 1, reaction }
+    @supply(premixes.factored.mixtures[reaction.recipe].parts, draw)
   }
 }
 
-// Every combination of this many ingredients is tried, so each one more doubles the search.
-const max_partners = 8
-
-// Looks for one mix that can bring a well all the ingredients that can't be measured alone, and
-// returns it with its tube's limit. The less else it has, the more of them a tube holds.
-fn find_premix(ingredients: [Part], equipment: Equipment) -> (List<Part>, Int)? {
-  needy = ingredients.filter(part => not pipettes.can_measure(equipment.pipettes, part.volume))
-  if needy.is_empty() { return none }
-  others = ingredients.filter(part => not needy.has(part)).sorted_by(part => part.volume)
-
-  var choices: List<List<Part>> = [needy]
-  for partner in others.first_items(max_partners) {
-    choices.append(choices.map(parts => parts + [partner]))
-  }
-
-  // A mix of everything comes first, since it takes the fewest transfers.
-  choices.insert(0, needy + others)
-  for parts in choices {
-    if not pipettes.can_measure(equipment.pipettes, factoring.portion(parts)) { continue }
-    if tube_limit(parts, Map(), equipment) is some(limit) { return (parts, limit) }
-  }
-
-  none
-}
-
-// Gives a target its portions of each of these parts.
-fn Planner.supply(edit self, parts: [Part], draw: Draw) {
-  for part in parts {
-    match part.component {
-      :mix(mix) => @waiting.get_or_insert(mix, []).push(draw)
-      :ingredient(ingredient) => @fill(:ingredient(ingredient), part.volume, draw)
-    }
+// A mix is planned after all those that it goes into, so that every draw on it is known.
+fn Planner.plan_mixes(edit self, premixes: Premixes) {
+  for at in reverse premixes.factored.mixes() {
+    draws = @waiting.swap_remove(at) else continue
+    @plan_tubes(premixes.mix_for(at, draws, @equipment), draws)
   }
 }
 
-fn Planner.fill(edit self, from: Reagent, portion: Amount, draw: Draw) {
-  @fills.push(Fill { from, to: draw.to, volume: portion * draw.portions })
-}
-
-// All that use this mix have to be planned first.
-fn Planner.plan_mix(edit self, mix: Mix, draws: [Draw]) {
+fn Planner.plan_tubes(edit self, mix: Mix, draws: [Draw]) {
   portion = factoring.portion(mix.parts)
 
   // Tubes are numbered here from the last that's made to the first.
@@ -193,6 +84,20 @@ fn Planner.plan_mix(edit self, mix: Mix, draws: [Draw]) {
     @supply(mix.parts, Draw { to: :mix(tube), portions })
     for draw in batch.draws { @fill(:mix(tube), portion, draw) }
   }
+}
+
+// Gives a target its portions of each of these parts.
+fn Planner.supply(edit self, parts: [Part], draw: Draw) {
+  for part in parts {
+    match part.component {
+      :mix(mix) => @waiting.get_or_insert(mix, []).push(draw)
+      :ingredient(ingredient) => @fill(:ingredient(ingredient), part.volume, draw)
+    }
+  }
+}
+
+fn Planner.fill(edit self, from: Reagent, portion: Amount, draw: Draw) {
+  @fills.push(Fill { from, to: draw.to, volume: portion * draw.portions })
 }
 
 // Renumbers the tubes in the order that they're made, and puts the wells after them. The largest

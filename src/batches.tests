@@ -95,7 +95,7 @@ test "a recipe gets a mix of its own, if a tube of the shared one can't give eno
 }
 
 test "the smallest ingredients are the ones that are tried as partners, wherever they're written" {
-  bulk = List.filled_by(max_partners, at => "bulk{at}")
+  bulk = List.filled_by(premixing.max_partners, at => "bulk{at}")
   lines =
     "ingredient {bulk.join(", ")}, dye\nrecipe one\n{bulk.map(name => "  {name} 20 uL\n").join("")}"
       + "  dye 1 uL\n  probe 0.01 uL\n  sample 2 uL\ntest weir with one"
