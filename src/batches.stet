@@ -19,7 +19,8 @@ type Planner {
 }
 
 // Returns every transfer of a reagent, apart from the blanks' stand-ins, in the order of doing
-// them. `wells` is what's left of the plate for these requests.
+// them. `wells` is what's left of the plate for these requests. A tube's number only tells it from
+// the others, until transfers.number_tubes_from gives it the one on its label.
 pub fn fills(
   experiment: Experiment,
   requests: [Request],
@@ -38,7 +39,7 @@ pub fn fills(
   var planner = Planner { equipment: experiment.equipment }
   planner.plan_wells(wells, premixes)
   planner.plan_mixes(premixes)
-  in_bench_order(planner.fills, planner.tube_count)
+  in_bench_order(planner.fills)
 }
 
 fn well_counts(recipe_count: Size, wells: [Reaction?]) -> List<Int> {
@@ -69,7 +70,7 @@ fn Planner.plan_mixes(edit self, premixes: Premixes) {
 fn Planner.plan_tubes(edit self, mix: Mix, draws: [Draw]) {
   portion = factoring.portion(mix.parts)
 
-  // Tubes are numbered here from the last that's made to the first.
+  // Like the mixes, its tubes are planned from the last that's made to the first.
   for batch in reverse packing.pack(draws, mix, @equipment) {
     if not batch.is_made(mix, @equipment) {
       for draw in batch.draws { @supply(mix.parts, draw) }
@@ -100,17 +101,13 @@ fn Planner.fill(edit self, from: Reagent, portion: Amount, draw: Draw) {
   @fills.push(Fill { from, to: draw.to, volume: portion * draw.portions })
 }
 
-// Renumbers the tubes in the order that they're made, and puts the wells after them. The largest
-// volume goes in first, so that small ones are added to liquid. The wells that share a source are
-// filled together, so that they can share a tip.
-fn in_bench_order(take planned: List<Fill>, tube_count: Size) -> List<Fill> {
-  for edit fill in planned {
-    if fill.from is :mix(tube) { fill.from = :mix(tube_count - 1 - tube) }
-    if fill.to is :mix(tube) { fill.to = :mix(tube_count - 1 - tube) }
-  }
-
+// The tubes are made in the reverse of the order that they were planned, and the wells come after
+// them. The largest volume goes in first, so that small ones are added to liquid. The wells that
+// share a source are filled together, so that they can share a tip.
+fn in_bench_order(take planned: List<Fill>) -> List<Fill> {
   planned.sort_by(fill => match fill.to {
-    :mix(at) | :well(at) => (at, -fill.volume)
+    :mix(tube) => (-tube, -fill.volume)
+    :well(well) => (well, -fill.volume)
   })
 
   by_source = planned.filter(fill => fill.to is :well(_)).group_by(fill => fill.from)

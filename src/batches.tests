@@ -1,23 +1,31 @@
 import ./examples { experiment_of, usual_equipment }
+import ./transfers { Target }
 
 // Returns a line for each target, such as "mix0: 20 water, 5 probe".
 fn planned(lines: Str, equipment: Str = usual_equipment) -> List<Text> {
   experiment = experiment_of(lines, equipment)
   wells = layout.assign(experiment, experiment.requests)
-  fills(experiment, experiment.requests, wells).group_by(fill => fill.to).map((target, group) => {
+  by_target = fills(experiment, experiment.requests, wells).group_by(fill => fill.to)
+  by_target.map((target, group) => {
     sources = group.map(fill => match fill.from {
       :ingredient(ingredient) =>
         "{volume.digits(fill.volume)} {experiment.ingredients[ingredient].name}"
-      :mix(tube) => "{volume.digits(fill.volume)} mix{tube}"
+      :mix(tube) => "{volume.digits(fill.volume)} {tube_name(tube, by_target.keys())}"
     })
 
     name = match target {
-      :mix(tube) => "mix{tube}"
+      :mix(tube) => tube_name(tube, by_target.keys())
       :well(well) => "well{well}"
     }
 
     "{name}: {sources.join(", ")}"
   })
+}
+
+// A tube is named by its place among all that's filled, so mix0 is the first.
+fn tube_name(tube: Size, filled: [Target]) -> Text {
+  at = filled.find(:mix(tube)) else panic("a tube is drawn from, but never made")
+  "mix{at}"
 }
 
 fn with_tubes_of(capacity: Int) -> Text { usual_equipment.replace("1500", "{capacity}") }

@@ -3,8 +3,8 @@ import ./experiment { Experiment }
 import ./layout { Reaction }
 import ./volume { Amount }
 
-// A tube that holds no sample. The tubes of mix are numbered from 0, in the order that they're
-// made.
+// A tube that holds no sample. In a finished plan, the tubes of mix are numbered from 0, in the
+// order that they're made.
 pub type Reagent = ingredient(Size) | mix(Size)
 
 // Nothing is ever drawn from a well, and nothing is ever added to an ingredient or a sample.
