@@ -15,16 +15,23 @@ pub data Batch { draws: List<Draw> = [], load: Load = Load {} }
 // What a mix is made of, and the most portions that one tube may be made with.
 pub data Mix { parts: List<Part>, limit: Int }
 
+// What a sample's well does in a tube that has no blank of its recipe, once all of those are
+// placed. It can only take one back from a tube that isn't made.
+type OutOfBlanks = go_without | take_one_back
+
+// Taking a blank back is a last resort. Whether a tube is made isn't known until it's full, so the
+// blank may go to one that never needed it. There it takes a well's room, and may get a needless
+// tube made. So the first pass takes none back, and stands unless it has cost a tube its blank.
 pub fn pack(draws: [Draw], mix: Mix, equipment: Equipment) -> List<Batch> {
   queue = in_plate_order(draws)
-  batches = fill_tubes(queue, mix, equipment, takes_back: false)
+  batches = fill_tubes(queue, mix, equipment, :go_without)
   if not wastes_a_blank(batches, mix, equipment) { return batches }
-  fill_tubes(queue, mix, equipment, takes_back: true)
+  fill_tubes(queue, mix, equipment, :take_one_back)
 }
 
 // Gives draws to one tube until it's full, and then starts another. A recipe's first sample in each
-// brings its next blank. If none is left, `takes_back` lets it have one whose tube isn't made.
-fn fill_tubes(queue: [Draw], mix: Mix, equipment: Equipment, takes_back: Bool) -> List<Batch> {
+// brings its next blank.
+fn fill_tubes(queue: [Draw], mix: Mix, equipment: Equipment, when_out: OutOfBlanks) -> List<Batch> {
   // Each recipe's blanks that no sample has brought along.
   var blanks = queue.filter(draw => draw.is_blank()).group_by(draw => draw.recipe())
   var batches = List<Batch>(), batch = Batch {}
@@ -37,7 +44,8 @@ fn fill_tubes(queue: [Draw], mix: Mix, equipment: Equipment, takes_back: Bool) -
     if batch.needs_blank_for(draw) and mix.can_serve_two(equipment) {
       if not blanks_left.is_empty() {
         together.push(blanks_left.remove(0))
-      } else if takes_back and take_back_blank(edit batches, draw, mix, equipment) is some(blank) {
+      } else if when_out == :take_one_back
+          and take_back_blank(edit batches, draw, mix, equipment) is some(blank) {
         together.push(blank)
       }
 
