@@ -1,4 +1,4 @@
-import ./examples { experiment_of }
+import ./testing/examples { experiment_of }
 
 const water = Source.reagent(:ingredient(0))
 const buffer = Source.reagent(:ingredient(1))

@@ -1,4 +1,4 @@
-import ./examples { experiment_of, usual_equipment }
+import ./testing/examples { experiment_of, usual_equipment }
 import ./transfers { Target }
 
 // Returns a line for each target, such as "mix0: 20 water, 5 probe".

@@ -1,4 +1,4 @@
-import ./examples { experiment_of }
+import ./testing/examples { experiment_of }
 
 const recipes: Str = "recipe trout\n  sample 2 uL\nrecipe eel\n  sample 3 uL"
 

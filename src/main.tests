@@ -1,13 +1,13 @@
 // These tests run the real main on a simulated machine.
 import server/scenarios { CommandResult, run_command, write_file }
-import ./bench { Lab }
-import ./blanks
-import ./busy_surveys
-import ./examples
-import ./plating { Plate }
-import ./refusals
-import ./surveys { Request, Survey }
-import ./keeping
+import ./testing/bench { Lab }
+import ./testing/blanks
+import ./testing/busy_surveys
+import ./testing/examples
+import ./testing/plating { Plate }
+import ./testing/refusals
+import ./testing/surveys { Request, Survey }
+import ./testing/keeping
 
 fn with_tool(scene: fn()) { scenarios.run(main, autostart: false, scene) }
 

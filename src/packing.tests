@@ -1,4 +1,4 @@
-import ./bench
+import ./testing/bench
 import ./parser
 import ./plan
 import ./report

@@ -1,4 +1,4 @@
-import ./examples { experiment_of, usual_equipment }
+import ./testing/examples { experiment_of, usual_equipment }
 
 fn map_of(lines: Str, equipment: Str = usual_equipment) -> List<Text> {
   experiment = experiment_of(lines, equipment)

@@ -1,4 +1,4 @@
-import ./examples { experiment_of }
+import ./testing/examples { experiment_of }
 
 fn report_of(lines: Str) -> Text {
   experiment = experiment_of(lines)

@@ -1,4 +1,4 @@
-import ./examples { experiment_of }
+import ./testing/examples { experiment_of }
 import ./layout
 
 // Spells each plate of 8 wells, with the first letters of each well's subject and recipe. A blank

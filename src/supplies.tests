@@ -1,4 +1,4 @@
-import ./examples { experiment_of }
+import ./testing/examples { experiment_of }
 
 // Draws 6 µL of dye and 2 µL of mill, which are declared with these words after their names.
 fn supplies_with(dye: Str, mill: Str) -> List<Supply> {

@@ -1,4 +1,4 @@
-import ./examples { experiment_of }
+import ./testing/examples { experiment_of }
 
 test "reagents come first, then the blanks' stand-ins, and then one sample at a time" {
   experiment = experiment_of(

@@ -1,4 +1,4 @@
-import ./examples { experiment_of, usual_equipment }
+import ./testing/examples { experiment_of, usual_equipment }
 import ./plan
 
 test "a volume that no pipette can measure is reported at its recipe" {

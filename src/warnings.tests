@@ -1,5 +1,5 @@
 import random
-import ./examples { experiment_of, usual_equipment }
+import ./testing/examples { experiment_of, usual_equipment }
 
 fn warnings_for(requests: Str, plate: Str = "2 x 4") -> List<Text> {
   lines = "recipe trout\n  sample 2 uL\nrecipe eel from trout\n{requests}"

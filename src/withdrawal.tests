@@ -1,4 +1,4 @@
-import ./examples { experiment_of }
+import ./testing/examples { experiment_of }
 import ./parser
 import ./plan { Plan }
 import ./syntax { Mistake }

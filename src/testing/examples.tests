@@ -1,6 +1,6 @@
 // Small recipe files for tests.
-import ./experiment { Experiment }
-import ./parser
+import ../experiment { Experiment }
+import ../parser
 
 pub const usual_equipment: Str = """
   plate 2 x 4 wells of 200 uL
