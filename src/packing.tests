@@ -1,7 +1,9 @@
-import ./testing/bench
+import ./compiler
 import ./parser
 import ./plan
 import ./report
+import ./testing/bench
+import ./testing/examples
 
 // Returns a line for each tube of the printed plan, such as "90 µL: A1, A2, mix 3".
 fn tubes_for(plate: Str, tubes: Str, lines: Str) -> List<Text> {
@@ -122,4 +124,23 @@ test "a mix does without the one inside it, if that's what keeps a tube from ser
   // With no blank to bring along, nothing is gained.
   expect tubes_for("1 x 4", "60 uL", lines.replace("blank water", "test ford"))
     == ["36 µL: A1", "36 µL: A3", "36 µL: A2", "36 µL: A4"]
+}
+
+// The wells from A1 to G9 of a plate of 96.
+fn first_81_wells() -> List<Text> {
+  List.filled_by(81, at => "{Char('A' + u8(at / 12))}{at % 12 + 1}")
+}
+
+test "each tube of mix that fills a sample's well fills a blank too" {
+  output = compiler.compile(examples.full_tube_with(blanks: 6))
+  expect bench.filled_from(output.report, "mix 2") == ["G10", "H8", "H9", "H10", "H11", "H12"]
+  expect bench.filled_from(output.report, "mix 1") == first_81_wells() + ["H7"]
+  expect output.warnings == []
+}
+
+test "an only blank is filled from the mix, and the last sample's well from the stocks" {
+  output = compiler.compile(examples.full_tube_with(blanks: 1))
+  expect bench.filled_from(output.report, "assay") == ["mix 1", "G10"]
+  expect bench.filled_from(output.report, "mix 1") == first_81_wells() + ["H12"]
+  expect output.warnings == []
 }

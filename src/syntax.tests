@@ -1,3 +1,6 @@
+import ./testing/busy_surveys
+import ./testing/examples { printed_for, refusal }
+
 fn line_of(text: Str) -> Line { statements("test {text}")[0].line }
 
 test "comments, blank lines and a byte-order mark are skipped, and lines keep their numbers" {
@@ -72,4 +75,38 @@ test "a comma is never read as part of a number" {
 test "a count is checked against its range" {
   var line = line_of(each("0", "9", "1.5", "x", "99999999999999999999", ""))
   expect line.count("a number of rows", 1, 8) fails Mistake { .. }
+}
+
+// These are all the line breaks that Unicode makes mandatory.
+test "a survey means the same with comments, whatever ends its lines" (seed: u64) {
+  source = busy_surveys.from_seed(seed).source()
+  expected = printed_for(source)
+  for ending in ["\n", "\r\n", "\r", "\u{b}", "\u{c}", "\u{85}", "\u{2028}", "\u{2029}"] {
+    expect printed_for(source.replace("\n", " # note{ending}")) == expected
+  }
+}
+
+test "a recipe's line that has lost its indent is refused at that line" (seed: u64) {
+  source = busy_surveys.from_seed(seed).source().replace(" uL", each(" uL", "uL"))
+  if refusal(source) is not none { return }
+
+  lines = source.lines()
+  for at, line in lines {
+    if not line.starts_with(" ") { continue }
+    var slipped = copy lines
+    slipped[at] = line.trim()
+    expect printed_for(slipped.join("\n")).starts_with("{at + 1}: ")
+  }
+}
+
+test "no line finds another recipe when its own heading is commented out" (seed: u64) {
+  lines = busy_surveys.from_seed(seed).source().lines().map(line => Text(line))
+  for at, line in lines {
+    if not (line.starts_with("recipe ") and lines[at + 1].starts_with(" ")) { continue }
+    for signs in ["#", "# ", "## ", "# # ", "#\t", "#\u{a0}"] {
+      var slipped = copy lines
+      slipped[at] = "{signs}{line}"
+      expect printed_for(slipped.join("\n")) == "{at + 2}: only a recipe's lines are indented"
+    }
+  }
 }

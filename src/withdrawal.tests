@@ -88,7 +88,7 @@ test "a recipe with no well left needn't be measurable" {
   expect plates_for(lines) == ["-1------"]
 }
 
-test "the mixes are those of a file that never had the sample" {
+test "mixes that are chosen afresh are those of a file that never had the sample" {
   pike = "recipe pike from trout\n  enzyme 2 uL"
   own = each("test weir with trout repeats 3", "test weir with trout, eel repeats 3")
   lost = "test ford with {each("eel", "pike", "pike, eel")}\nwithdraw ford"

@@ -1,4 +1,5 @@
 // Small recipe files for tests.
+import ../compiler { compile }
 import ../experiment { Experiment }
 import ../parser
 
@@ -36,4 +37,13 @@ pub fn full_tube_with(blanks: Int) -> Text {
     test all with trout repeats 41
     blank water with trout repeats {blanks}
     """
+}
+
+pub fn refusal(source: Str) -> Text? {
+  _ = compile(source) catch mistake { return mistake.message }
+  none
+}
+
+pub fn printed_for(source: Str) -> Text {
+  compile(source).report catch mistake { "{mistake.line else 0}: {mistake.message}" }
 }
