@@ -1,9 +1,9 @@
-import ./testing/examples { experiment_of, usual_equipment }
+import ./testing/examples { Setup, experiment_of }
 import ./transfers { Target }
 
 // Returns a line for each target, such as "mix0: 20 water, 5 probe".
-fn planned(lines: Str, equipment: Str = usual_equipment) -> List<Text> {
-  experiment = experiment_of(lines, equipment)
+fn planned(lines: Str, setup: Setup = Setup {}) -> List<Text> {
+  experiment = experiment_of(lines, setup)
   wells = layout.assign(experiment, experiment.requests)
   by_target = fills(experiment, experiment.requests, wells).group_by(fill => fill.to)
   by_target.map((target, group) => {
@@ -27,8 +27,6 @@ fn tube_name(tube: Size, filled: [Target]) -> Text {
   at = filled.find(:mix(tube)) else panic("a tube is drawn from, but never made")
   "mix{at}"
 }
-
-fn with_tubes_of(capacity: Int) -> Text { usual_equipment.replace("1500", "{capacity}") }
 
 const common: Str = "  water 5 uL\n  buffer 3 uL\n  enzyme 1 uL\n  sample 2 uL"
 const trout: Str = "recipe trout\n{common}\n  primer 1 uL"
@@ -54,7 +52,7 @@ test "an ingredient that's too small to measure is premixed, even for one well" 
 }
 
 test "a mix is split between tubes, and a tube that would save nothing isn't made" {
-  expect planned("{trout}\ntest weir with trout repeats 7", with_tubes_of(40)) == [
+  expect planned("{trout}\ntest weir with trout repeats 7", Setup { tube: 40 }) == [
     "mix0: 20 water, 12 buffer, 4 enzyme, 4 primer",
     "mix1: 20 water, 12 buffer, 4 enzyme, 4 primer",
     "well0: 10 mix0",
@@ -68,13 +66,12 @@ test "a mix is split between tubes, and a tube that would save nothing isn't mad
 }
 
 test "wells are filled directly if a tube can't hold a portion and its remainder" {
-  expect planned("{trout}\ntest weir with trout repeats 3", with_tubes_of(19))[2]
+  expect planned("{trout}\ntest weir with trout repeats 3", Setup { tube: 19 })[2]
     == "well2: 5 water, 3 buffer, 1 enzyme, 1 primer"
 }
 
 test "wells are filled directly if a pipette can measure the parts but not their sum" {
-  fixed =
-    usual_equipment.replace("0.5 uL to 10", "10 uL to 10").replace("20 uL to 200", "3 uL to 3")
+  fixed = Setup { pipettes: ["P10 from 10 uL to 10 uL", "P3 from 3 uL to 3 uL"] }
   lines = "recipe one\n  water 10 uL\n  probe 3 uL\n  sample 3 uL\ntest weir with one repeats 4"
   expect planned(lines, fixed) == [0, 1, 2, 3].map(well => "well{well}: 10 water, 3 probe")
 }
@@ -82,8 +79,8 @@ test "wells are filled directly if a pipette can measure the parts but not their
 test "a tube takes no more of another mix than one tube of that can give" {
   base = "recipe base\n  water 10 uL\n  buffer 9.45 uL\n  enzyme 0.05 uL\n  sample 2 uL"
   recipes = "recipe trout from base\n  primer 0.5 uL\nrecipe eel from base\n  probe 0.5 uL"
-  equipment = with_tubes_of(200).replace("unusable 10", "unusable 60")
-  lines = planned("{base}\n{recipes}\ntest weir with trout, eel repeats 4", equipment)
+  setup = Setup { tube: 200, unusable: 60 }
+  lines = planned("{base}\n{recipes}\ntest weir with trout, eel repeats 4", setup)
   expect lines.has("mix0: 100 water, 94.5 buffer, 0.5 enzyme")
   expect lines.any(line => line.contains(": 117 mix") and line.ends_with(", 3 primer"))
 }
@@ -97,8 +94,8 @@ test "a small ingredient goes in a mix of a few, if a tube of the whole recipe h
 test "a recipe gets a mix of its own, if a tube of the shared one can't give enough for it" {
   base = "recipe base\n  water 5 uL\n  buffer 3 uL\n  enzyme 1 uL\n  sample 2 uL"
   recipes = "recipe trout from base\n  probe 0.05 uL\nrecipe eel from base\n  primer 1 uL"
-  equipment = with_tubes_of(100).replace("unusable 10", "unusable 40")
-  lines = planned("{base}\n{recipes}\ntest weir with trout, eel repeats 2", equipment)
+  setup = Setup { tube: 100, unusable: 40 }
+  lines = planned("{base}\n{recipes}\ntest weir with trout, eel repeats 2", setup)
   expect lines.any(line => line.ends_with(": 50 water, 30 buffer, 10 enzyme, 0.5 probe"))
 }
 
@@ -107,7 +104,7 @@ test "the smallest ingredients are the ones that are tried as partners, wherever
   lines =
     "ingredient {bulk.join(", ")}, dye\nrecipe one\n{bulk.map(name => "  {name} 20 uL\n").join("")}"
       + "  dye 1 uL\n  probe 0.01 uL\n  sample 2 uL\ntest weir with one"
-  expect planned(lines, with_tubes_of(100))[0] == "mix0: 50 dye, 0.5 probe"
+  expect planned(lines, Setup { tube: 100 })[0] == "mix0: 50 dye, 0.5 probe"
 }
 
 test "a plate's mixes don't depend on the requests that aren't on it" {

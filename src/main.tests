@@ -1,6 +1,6 @@
 // These tests run the real main on a simulated machine.
 import server/scenarios { CommandResult, run_command, write_file }
-import ./testing/examples
+import ./testing/examples { Setup, eel, qpcr, qpcr_lab, trout }
 
 fn with_tool(scene: fn()) { scenarios.run(main, autostart: false, scene) }
 
@@ -96,22 +96,8 @@ test "warnings go to standard error, and don't stop the plan" with scenarios {
 
 // These lines begin at line 13.
 fn qpcr_survey(plate: Str, lines: Str) -> Text {
-  """
-    plate {plate} wells of 200 uL
-    pipette P10 from 0.5 uL to 10 uL
-    pipette P200 from 10 uL to 200 uL
-    tubes of 1.5 mL unusable 10 uL
-    ingredient water, master-mix, trout-assay, eel-assay
-    sample trout-dna, weir
-    recipe qpcr
-      master-mix 10 uL
-      sample 2 uL
-      water to 20 uL
-    recipe trout from qpcr
-      trout-assay 1 uL
-    {lines}
-    control trout-dna with trout
-    """
+  setup = Setup { ..qpcr_lab, plate, samples: "trout-dna, weir" }
+  examples.source("{qpcr}\n{trout}\n{lines}\ncontrol trout-dna with trout", setup)
 }
 
 fn expect_refused(source: Str, message: Str) {
@@ -148,8 +134,7 @@ test "nothing is printed if a tube has enough for each plate, but not for all" w
     plates up to 2
     sample eel-dna, ford
     sample mill have 16.99 uL unusable 5 uL
-    recipe eel from qpcr
-      eel-assay 1 uL
+    {eel}
     test all with trout, eel repeats 3
     control eel-dna with eel
     blank water with trout, eel

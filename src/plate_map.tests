@@ -1,7 +1,7 @@
-import ./testing/examples { experiment_of, usual_equipment }
+import ./testing/examples { Setup, experiment_of }
 
-fn map_of(lines: Str, equipment: Str = usual_equipment) -> List<Text> {
-  experiment = experiment_of(lines, equipment)
+fn map_of(lines: Str, setup: Setup = Setup {}) -> List<Text> {
+  experiment = experiment_of(lines, setup)
   draw(experiment, layout.assign(experiment, experiment.requests)).lines().map(line => copy line)
 }
 
@@ -33,7 +33,7 @@ test "a map that's too wide for a page is cut between columns" {
 }
 
 test "the rows after Z are labeled as their wells are named" {
-  tall = usual_equipment.replace("2 x 4", "32 x 1")
+  tall = Setup { plate: "32 x 1" }
   lines = map_of("recipe trout\n  sample 2 uL\nblank water with trout", tall)
   expect lines[26..]
     == ["Z   -", "AA  -", "AB  -", "AC  -", "AD  -", "AE  -", "AF  BLANK", "    trout"]

@@ -1,4 +1,4 @@
-import ./testing/examples { experiment_of, usual_equipment }
+import ./testing/examples { Setup, experiment_of }
 import ./plan
 
 test "a volume that no pipette can measure is reported at its recipe" {
@@ -20,7 +20,7 @@ test "an ingredient is refused if even a full tube of mix has too little of it t
 
 test "the ingredient that's blamed is the one that no mix can help" {
   lines = "recipe trout\n  water 100 uL\n  buffer 40 uL\n  primer 0.4 uL\n  probe 0.01 uL"
-  small_tubes = usual_equipment.replace("1500 uL", "20 uL")
+  small_tubes = Setup { tube: 20 }
   expect plan.compile(
     experiment_of("{lines}\n  sample 2 uL\ntest all with trout", small_tubes)
   ) fails Mistake {

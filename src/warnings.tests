@@ -1,10 +1,14 @@
 import random
-import ./testing/examples { experiment_of, usual_equipment }
+import ./testing/examples { Setup, experiment_of }
 
-fn warnings_for(requests: Str, plate: Str = "2 x 4") -> List<Text> {
-  lines = "recipe trout\n  sample 2 uL\nrecipe eel from trout\n{requests}"
-  experiment = experiment_of(lines, usual_equipment.replace("2 x 4", plate))
+fn warnings_in(lines: Str, setup: Setup) -> List<Text> {
+  experiment = experiment_of(lines, setup)
   find(experiment, plan.compile(experiment))
+}
+
+// These requests can use trout and eel, which need no mix.
+fn warnings_for(requests: Str, plate: Str = "2 x 4") -> List<Text> {
+  warnings_in("recipe trout\n  sample 2 uL\nrecipe eel from trout\n{requests}", Setup { plate })
 }
 
 test "an untested sample and a recipe with no blank are pointed out" {
@@ -37,28 +41,25 @@ test "samples come first, and then recipes in the order that they're declared" {
   ]
 }
 
-fn warnings_with_tubes_of(capacity: Int, lines: Str) -> List<Text> {
-  equipment = usual_equipment.replace("2 x 4", "4 x 6").replace("1500", "{capacity}")
-  experiment = experiment_of(lines, equipment)
-  find(experiment, plan.compile(experiment))
-}
-
+const small_tubes = Setup { plate: "4 x 6", tube: 100 }
 const trout: Str = "recipe trout\n  buffer 10 uL\n  probe 1 uL\n  sample 2 uL\n  water to 20 uL"
 
 test "each tube that the blanks don't stretch to is named once, in order" {
   lines = "sample mill\n{trout}\ntest all with trout repeats 3"
-  expect warnings_with_tubes_of(100, "{lines}\nblank water with trout repeats 3") == []
-  expect warnings_with_tubes_of(100, "{lines}\nblank water with trout repeats 2")
+  expect warnings_in("{lines}\nblank water with trout repeats 3", small_tubes) == []
+  expect warnings_in("{lines}\nblank water with trout repeats 2", small_tubes)
     == ["recipe 'trout' has no blank from mix 3"]
-  expect warnings_with_tubes_of(100, "{lines}\nblank water with trout")
+  expect warnings_in("{lines}\nblank water with trout", small_tubes)
     == ["recipe 'trout' has no blank from mix 2", "recipe 'trout' has no blank from mix 3"]
-  expect warnings_with_tubes_of(100, lines) == ["recipe 'trout' has no blank"]
+  expect warnings_in(lines, small_tubes) == ["recipe 'trout' has no blank"]
 }
 
 test "a tube that can only serve one well is named" {
   recipe = "recipe trout\n  probe 0.25 uL\n  sample 2 uL\n  water to 20 uL"
-  expect warnings_with_tubes_of(40, "{recipe}\ntest weir with trout\nblank water with trout")
-    == ["sample 'ford' isn't tested", "recipe 'trout' has no blank from mix 1"]
+  expect warnings_in("{recipe}\ntest weir with trout\nblank water with trout", Setup {
+    ..small_tubes,
+    tube: 40,
+  }) == ["sample 'ford' isn't tested", "recipe 'trout' has no blank from mix 1"]
 }
 
 test "warnings come once for the file, and a tube needs a blank on its own plate" {
@@ -66,7 +67,7 @@ test "warnings come once for the file, and a tube needs a blank on its own plate
     == ["sample 'mill' isn't tested", "recipe 'trout' has no blank", "recipe 'eel' has no blank"]
 
   lines = "plates up to 2\n{trout}\ntest all with trout repeats 12\nblank water with trout"
-  expect warnings_with_tubes_of(200, lines)
+  expect warnings_in(lines, Setup { ..small_tubes, tube: 200 })
     == ["recipe 'trout' has no blank from mix 2", "recipe 'trout' has no blank from mix 4"]
 }
 

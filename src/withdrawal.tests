@@ -1,5 +1,4 @@
-import ./testing/examples { experiment_of }
-import ./parser
+import ./testing/examples { Setup, eel, experiment_of, p20, p200, qpcr, qpcr_lab, trout }
 import ./plan { Plan }
 import ./syntax { Mistake }
 import ./transfers
@@ -102,25 +101,16 @@ fn mixing(lines: Str) -> List<transfers.Transfer> {
 
 // A mix that has the dye takes 20 portions, however few wells it's for.
 fn dyed_plan(assay: Str, lines: Str) -> Plan {
-  plan.compile(parser.parse("""
-    plate 5 x 8 wells of 200 uL
-    pipette P20 from 2 uL to 20 uL
-    pipette P200 from 20 uL to 200 uL
-    tubes of 500 uL unusable 10 uL
-    ingredient trout-assay {assay}
-    ingredient water, master-mix, dye, eel-assay
-    sample weir, ford, mill
-    recipe qpcr
-      master-mix 10 uL
-      dye 0.1 uL
-      sample 2 uL
-      water to 20 uL
-    recipe trout from qpcr
-      trout-assay 1 uL
-    recipe eel from qpcr
-      eel-assay 1 uL
-    {lines}
-    """))
+  setup = Setup {
+    ..qpcr_lab,
+    plate: "5 x 8",
+    pipettes: [p20, p200],
+    tube: 500,
+    ingredients: "assay {assay}",
+  }
+
+  dyed = "ingredient water, master-mix, dye, probe\n{qpcr}\n  dye 0.1 uL\n{trout}\n{eel}"
+  plan.compile(experiment_of("{dyed}\n{lines}", setup))
 }
 
 test "a tube that had enough still has, once a sample is withdrawn" {
@@ -155,7 +145,7 @@ fn two_mix_plan(lines: Str) -> Plan {
         test ford with eel repeats 3
         {lines}
         """,
-      "plate 1 x 4 wells of 20 uL\npipette P20 from 2 uL to 20 uL\ntubes of 50 uL unusable 0 uL",
+      Setup { plate: "1 x 4", well: 20, pipettes: [p20], tube: 50, unusable: 0 },
     )
   )
 }

@@ -3,41 +3,48 @@ import ../compiler { compile }
 import ../experiment { Experiment }
 import ../parser
 
-pub const usual_equipment: Str = """
-  plate 2 x 4 wells of 200 uL
-  pipette P10 from 0.5 uL to 10 uL
-  pipette P200 from 20 uL to 200 uL
-  tubes of 1500 uL unusable 10 uL
-  """
+pub const p10: Text = "P10 from 0.5 uL to 10 uL"
+pub const p20: Text = "P20 from 2 uL to 20 uL"
+pub const p200: Text = "P200 from 20 uL to 200 uL"
 
-// Every name that a test needs is declared, and its own lines begin at line 7.
-pub fn source(lines: Str, equipment: Str = usual_equipment) -> Text {
-  "{equipment}\ningredient water, buffer, enzyme, primer, probe\nsample weir, ford\n{lines}\n"
+// What a file declares above a test's own lines. The volumes are in microliters.
+pub data Setup {
+  plate: Text = "2 x 4",
+  well: Int = 200,
+  pipettes: List<Text> = [p10, p200],
+  tube: Int = 1500,
+  unusable: Int = 10,
+  ingredients: Text = "water, buffer, enzyme, primer, probe",
+  samples: Text = "weir, ford",
 }
 
-pub fn experiment_of(lines: Str, equipment: Str = usual_equipment) -> Experiment {
-  parser.parse(source(lines, equipment))
-}
-
-// One tube of mix serves 82 wells, which is just what the samples take.
-pub fn full_tube_with(blanks: Int) -> Text {
+// With two pipettes, a test's own lines begin at line 7.
+pub fn source(lines: Str, setup: Setup = Setup {}) -> Text {
   """
-    plate 8 x 12 wells of 200 uL
-    pipette P10 from 0.5 uL to 10 uL
-    pipette P200 from 10 uL to 200 uL
-    pipette P1000 from 100 uL to 1000 uL
-    tubes of 1.5 mL unusable 10 uL
-    ingredient water, master-mix, assay
-    sample weir, ford
-    recipe trout
-      master-mix 10 uL
-      assay 1 uL
-      sample 2 uL
-      water to 20 uL
-    test all with trout repeats 41
-    blank water with trout repeats {blanks}
+    plate {setup.plate} wells of {setup.well} uL
+    {setup.pipettes.map(pipette => "pipette {pipette}").join("\n")}
+    tubes of {setup.tube} uL unusable {setup.unusable} uL
+    ingredient {setup.ingredients}
+    sample {setup.samples}
+    {lines}
+
     """
 }
+
+pub fn experiment_of(lines: Str, setup: Setup = Setup {}) -> Experiment {
+  parser.parse(source(lines, setup))
+}
+
+// A lab for the three recipes below.
+pub const qpcr_lab = Setup {
+  pipettes: [p10, "P200 from 10 uL to 200 uL"],
+  ingredients: "water, master-mix, assay, probe",
+  samples: "weir, ford, mill",
+}
+
+pub const qpcr: Str = "recipe qpcr\n  master-mix 10 uL\n  sample 2 uL\n  water to 20 uL"
+pub const trout: Str = "recipe trout from qpcr\n  assay 1 uL"
+pub const eel: Str = "recipe eel from qpcr\n  probe 1 uL"
 
 pub fn refusal(source: Str) -> Text? {
   _ = compile(source) catch mistake { return mistake.message }
