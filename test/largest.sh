@@ -1,7 +1,9 @@
 #!/bin/sh
-# Fills the largest plate, with a different sample and a different recipe in every well.
+# Runs the built program, $PROGRAM, on six of the largest files. Two fill one plate, three fill 50
+# plates, with and without withdrawals, and the last asks for far too much.
 set -eu
 
+# Fills the largest plate, with a different sample and a different recipe in every well.
 awk 'BEGIN {
   print "plate 32 x 48 wells of 100 uL"
   print "pipette P10 from 0.5 uL to 10 uL"
