@@ -1,3 +1,5 @@
+import ./testing/examples { mistake_in_file }
+
 const lines: List<Text> = [
   "plate 8 x 12 wells of 200 uL",
   "pipette P20 from 2 uL to 20 uL",
@@ -11,8 +13,7 @@ fn read_text(text: Str) -> Equipment { read(syntax.statements(text)) }
 fn mistake_with(at: Int, replacement: Str) -> Text {
   var changed = copy lines
   changed[at] = replacement
-  _ = read_text(changed.join("\n")) catch e { return "{e.line else 0}: {e.message}" }
-  "no mistake"
+  mistake_in_file(changed.join("\n"))
 }
 
 test "equipment is read in any order" {

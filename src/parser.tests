@@ -1,4 +1,5 @@
 import ./experiment { Dose, Recipe }
+import ./testing/examples { mistake_in_file }
 
 // The lines that a test adds to this begin at line 8.
 const heading: Str = """
@@ -13,10 +14,7 @@ const heading: Str = """
 
 fn parse_lines(lines: Str) -> Experiment { parse("{heading}\n{lines}") }
 
-fn mistake_in(lines: Str) -> Text {
-  _ = parse_lines(lines) catch e { return "{e.line else 0}: {e.message}" }
-  "no mistake"
-}
+fn mistake_in(lines: Str) -> Text { mistake_in_file("{heading}\n{lines}") }
 
 test "a whole file is read" {
   found = parse_lines(

@@ -1,7 +1,8 @@
-// Small recipe files for tests.
+// Small recipe files for tests, and short ways to see what comes of a file.
 import ../compiler { compile }
 import ../experiment { Experiment }
 import ../parser
+import ../syntax { Mistake }
 
 pub const p10: Text = "P10 from 0.5 uL to 10 uL"
 pub const p20: Text = "P20 from 2 uL to 20 uL"
@@ -46,11 +47,21 @@ pub const qpcr: Str = "recipe qpcr\n  master-mix 10 uL\n  sample 2 uL\n  water t
 pub const trout: Str = "recipe trout from qpcr\n  assay 1 uL"
 pub const eel: Str = "recipe eel from qpcr\n  probe 1 uL"
 
-pub fn refusal(source: Str) -> Text? {
-  _ = compile(source) catch mistake { return mistake.message }
+pub fn refusal(file: Str) -> Text? {
+  _ = compile(file) catch mistake { return mistake.message }
   none
 }
 
-pub fn printed_for(source: Str) -> Text {
-  compile(source).report catch mistake { "{mistake.line else 0}: {mistake.message}" }
+// The plan for a file, or else its mistake.
+pub fn printed_for(file: Str) -> Text {
+  compile(file).report catch mistake { spelled(mistake) }
 }
+
+// The mistake that's found by just reading a file.
+pub fn mistake_in_file(file: Str) -> Text {
+  _ = parser.parse(file) catch mistake { return spelled(mistake) }
+  "no mistake"
+}
+
+// A mistake that's about the whole file gets line 0.
+fn spelled(mistake: Mistake) -> Text { "{mistake.line else 0}: {mistake.message}" }
