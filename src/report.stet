@@ -62,7 +62,8 @@ fn stage_of(experiment: Experiment, transfer: Transfer) -> Stage {
     :mix(tube) => :mix(tube)
     :well(_) => match transfer.from {
       :reagent(_) => :reagents
-      :sample(sample) => if experiment.controls.has(sample) { :controls } else { :samples }
+      :sample(sample) if experiment.purpose_of(:sample(sample)) == :control => :controls
+      :sample(_) => :samples
     }
   }
 }

@@ -48,7 +48,7 @@ pub fn list(experiment: Experiment, wells: [Reaction?], fills: [Fill]) -> List<T
 
   // Each sample's tube is then opened only once.
   samples.sort_by(transfer => if transfer.from is :sample(sample) {
-    (experiment.controls.has(sample), sample)
+    (experiment.purpose_of(:sample(sample)) == :control, sample)
   } else {
     never
   })
