@@ -1,17 +1,180 @@
 # aliquot
 
-Compiles lab recipes into pipetting steps. You describe the samples, repeats, blanks and
-ingredients. It finds what can be premixed, works backward to the amounts that are needed, and
-prints a plate map, a list of supplies, a transfer list and a tip count.
+An environmental DNA laboratory tests river water for traces of fish. Each test is a small mixture
+in one well of a plate, and a survey needs many of them that are nearly alike. aliquot plans that
+work. You describe the samples, repeats, blanks and ingredients in a recipe file. It finds what can
+be premixed, works backward to the amounts that are needed, and prints a plate map, a list of
+supplies, the pipetting steps and a tip count.
+
+A *blank* is a well that has something clean, such as water, in the sample's place. If it tests
+positive, something was contaminated. A *positive control* is the opposite: a sample that's known to
+have the fish's DNA, which shows that the test works.
+
+## A first plan
+
+This file tests two river samples for trout, twice each, with one blank. Save it as `trout.recipe`.
+
+```recipe
+plate 2 x 3 wells of 200 uL
+pipette P20 from 2 uL to 20 uL
+pipette P200 from 20 uL to 200 uL
+tubes of 1.5 mL unusable 10 uL
+
+ingredient water, master-mix, trout-assay
+sample weir, ford
+
+recipe trout
+  master-mix 10 uL
+  trout-assay 1 uL
+  sample 2 uL
+  water to 20 uL
+
+test weir, ford with trout repeats 2
+blank water with trout
+```
+
+The first four lines describe the equipment, where `unusable` is what a pipette can't reach at the
+bottom of a tube. The recipe says what goes in one well, and `water to 20 uL` tops it up.
+
+Build the program and run it:
 
     stet build
-    tmp/main examples/survey.recipe
+    tmp/main trout.recipe
 
-That prints [examples/survey.plan](examples/survey.plan). Give `-` as the file to read standard
-input. It exits with 1 and prints no plan if the file has a mistake or can't be carried out, with 2
-for a wrong command line or an unreadable file, and with 3 if the plan couldn't be written.
+It prints this plan:
 
-## A recipe file
+```plan
+PLATE MAP
+   1      2      3
+A  weir   weir   ford
+   trout  trout  trout
+B  ford   -      BLANK
+   trout         trout
+
+SUPPLIES (µL)
+Tube         Drawn  Unusable  Needed  Have
+water           44        10      54     -
+master-mix      60        10      70     -
+trout-assay      6        10      16     -
+weir             4        10      14     -
+ford             4        10      14     -
+
+TRANSFERS
+Step  From         To     µL  Pipette  Tip   Strokes
+
+Make 108 µL of mix 1 in an empty tube, and vortex it at the end.
+   1  master-mix   mix 1  60  P200     new
+   2  water        mix 1  42  P200     new
+   3  trout-assay  mix 1   6  P20      new
+
+Put the reagents in the wells.
+   4  mix 1        A1     18  P20      new
+   5  mix 1        A2     18  P20      same
+   6  mix 1        A3     18  P20      same
+   7  mix 1        B1     18  P20      same
+   8  mix 1        B3     18  P20      same
+   9  water        B3      2  P20      new
+
+Cover any blanks and put the reagents away. Then add the samples.
+  10  weir         A1      2  P20      new
+  11  weir         A2      2  P20      new
+  12  ford         A3      2  P20      new
+  13  ford         B1      2  P20      new
+
+TIPS
+P20     7
+P200    2
+In all  9
+```
+
+All five wells need the same three ingredients, so those are premixed as mix 1. Needed is how much
+each tube has to start with. Tip says whether a step takes a new tip or keeps the same one, and
+Strokes says how to split a volume that's too large for one stroke. There are larger files in
+[examples/](examples), each with its plan.
+
+Give `-` as the file to read standard input. The program exits with 1 and prints no plan if the file
+has a mistake or can't be carried out, with 2 for a wrong command line or an unreadable file, and
+with 3 if the plan couldn't be written.
+
+## What's proved, checked and tested
+
+A rule that's *proved* holds for any plan that's made. The proofs begin once the file's words have
+been read, and end before the plan is printed. A rule that's *checked on every run* is checked by
+replaying the plan before it's printed. A plan that failed would stop the program with a panic, and
+wouldn't be printed. The rest is *only tested*.
+
+[SPEC.md](SPEC.md) makes these promises:
+
+- **Every well receives exactly its recipe's volume.** This is checked on every run, ingredient by
+  ingredient.
+- **No tube is drawn below its unusable remainder.** This is proved for ingredients and samples, over
+  all the plates, if each starts with what the plan says that it needs. It's checked on every run
+  for tubes of mix.
+- **A tip that has touched a sample never enters another sample or a shared ingredient.** This is
+  proved. Such a tip makes no other stroke, and a tip only goes back to a tube if it has touched
+  nothing but that tube's reagent.
+- **Blanks never receive sample material.** This is proved. A sample is only put in the wells that
+  are assigned to it, so never in a blank or a mix.
+- **The steps respect the pipettes' limits.** This is proved. A step's strokes add up to its volume,
+  and each is within its pipette's limits.
+
+### Also proved
+
+- **Recipes.** A recipe has its own lines, and those of the recipe that it's `from` that they don't
+  replace. Its volumes are the ones on those lines, and it comes to exactly the volume after `to`. It
+  isn't refused for its size if it has some sample, and fits both that volume and a well.
+- **Plates.** As they're first laid out, each sample has as many wells with each recipe as the `test`
+  lines ask for. Each plate has all the controls and blanks of the recipes that it tests, and plate 1
+  has the blanks of those that are never tested. No other well is assigned. In a file with no
+  `plates` line, the plate is only called too small if it is, counting the withdrawn samples' wells.
+- **Supplies and tips.** Every ingredient and sample that's drawn from is listed. Needed is what all
+  the plates draw from it, plus its unusable remainder, and is never more than its `have`. Each
+  pipette's tip count is the number of tips that its steps use, on each plate and in all.
+- **Mixes.** No two plates make a mix with the same number. On each plate, every tube of mix that's
+  pipetted into a sample's well and reaches no blank of that recipe is found, and no other is.
+- **Withdrawing a sample moves nothing.** The plates are laid out, or refused for room, just as if
+  nothing were withdrawn. The withdrawn samples' wells are then unassigned, no step draws from those
+  samples, and every other well keeps its plate, place, sample and recipe. No plate loses a control
+  of a recipe that it still tests, and you're only told that a control can't be withdrawn if some
+  plate still needs it.
+- **Withdrawing a sample costs nothing.** If a file with no `withdraw` line gets a plan, withdrawing
+  samples that aren't controls never gets it refused, and never draws more of any ingredient or
+  sample, over all the plates.
+
+### Also checked on every run
+
+- The wells that aren't assigned stay empty, including a withdrawn sample's.
+- No well or tube of mix overflows, and no plate uses another plate's mix.
+
+It's proved that the replay lets no plan through that breaks a rule that it checks, if each mix is
+evenly mixed when it's drawn from. [src/liquids.stet](src/liquids.stet) states those rules exactly.
+
+### Only tested
+
+- The file is read rightly: its words, numbers and units, which lines are a recipe's own and which
+  are its base's, and what each name refers to. Controls are left out of `all`, and one that's
+  misused is refused.
+- A workable file gets a plan, beyond what's proved above, and every plan passes the replay. A file
+  with a `plates` line is only refused for room if it doesn't fit. A recipe of up to six ingredients
+  is only refused as unmeasurable if no single mix would help it, and the message blames the right
+  one.
+- The plates, wells, mixes, spare and order of the steps are as this page and [NOTES.md](NOTES.md)
+  say. A sample's repeats stay on one plate, a mix is finished before it's used, and the steps say to
+  cover the blanks and put the reagents away before any sample or control goes in.
+- A tube of mix only goes without a blank if there are too few, or if no tube of that mix could serve
+  two wells.
+- A withdrawal keeps the earlier plan just when it should, with the right steps, and gives no recipe
+  more "no blank from mix" warnings.
+- The warnings are right, including those for the tubes that were found above, and the plan is
+  printed as it was made.
+
+For those tests, a simulated technician follows the printed plans of generated surveys one stroke at
+a time, and checks all the rules above. If a survey is refused, the reason has to be true.
+[src/testing/README.md](src/testing/README.md) says how that works.
+
+## The recipe language
+
+This file uses every kind of line.
 
 ```
 plate 8 x 12 wells of 200 uL
@@ -59,9 +222,6 @@ Declare a field blank, an extraction blank or a positive control as a `sample`, 
 as one. Name a positive control on a `control` line, and not on a `test` line. Every `all` then
 leaves it out, it takes a plate's first wells, and it goes in after the other samples. Each of its
 recipes has to be on a `test` line.
-
-In the transfer list, Tip says whether a step takes a new tip or keeps the same one, and Strokes
-says how to split a volume that's too large for one stroke.
 
 ## Several plates
 
@@ -143,67 +303,3 @@ is 0.
 - Volumes stay exact to 0.01 µL, whatever a pipette's dial can show.
 - A name can only have a combining mark that forms one letter with the letter before it, so most
   words in Hindi or Thai are refused.
-
-## What's proved, and what isn't
-
-The proofs begin once the file's words have been read, and end before the plan is printed. They say
-what's true of any plan that's made. That a workable file gets a plan is only tested, apart from what's
-said below about refusals.
-
-Proved:
-- A recipe has its own lines, and those of the recipe that it's `from` that they don't replace. Its
-  volumes are the ones on those lines, and it comes to exactly the volume after `to`. It isn't
-  refused for its size if it has some sample, and fits both that volume and a well.
-- As the plates are first laid out, each sample has as many wells with each recipe as the `test`
-  lines ask for. Each plate has all the controls and blanks of the recipes that it tests, and
-  plate 1 has the blanks of those that are never tested. No other well is assigned.
-- The plates are laid out, or refused for room, just as if nothing were withdrawn. The withdrawn
-  samples' wells are then unassigned, and every other keeps its plate, place, sample and recipe.
-- No step draws from a withdrawn sample.
-- If a file with no `withdraw` line gets a plan, withdrawing samples that aren't controls never gets
-  it refused, and never draws more of any ingredient or sample, over all the plates.
-- No plate loses a control of a recipe that it still tests. You're only told that a control can't be
-  withdrawn if some plate still needs it.
-- In a file with no `plates` line, the plate is only called too small if it is, counting the
-  withdrawn samples' wells.
-- No two plates make a mix with the same number.
-- A tip that has touched a sample makes no other stroke. A tip only goes back to a tube if it has
-  touched nothing but that tube's reagent.
-- A sample is only put in the wells that are assigned to it, so never in a blank or a mix.
-- Every ingredient and sample that's drawn from is listed under SUPPLIES. Needed is what all the
-  plates draw from it, plus its unusable remainder, and is never more than its `have`.
-- Each pipette's tip count is the number of tips that its steps use, on each plate and in all.
-- A step's strokes add up to its volume, and each is within its pipette's limits.
-- Every tube of mix that's pipetted into a sample's well and reaches no blank of that recipe is
-  found, and no other is. Turning those into warnings is only tested.
-
-Checked on every run, by replaying the plan before it's printed:
-- Every well ends with exactly its recipe, ingredient by ingredient, and the others stay empty. So a
-  well has its own sample and no other, a blank has none, and a withdrawn sample's wells get nothing.
-- No mix is drawn below its unusable remainder, and no well or tube of mix overflows. A plate is
-  replayed with no mixes to start with, so it uses no other plate's.
-
-It's proved that no plan that breaks those two rules gets past the replay, if each mix is evenly
-mixed when it's drawn from. [src/liquids.stet](src/liquids.stet) states them exactly. That the
-planner's work always passes is only tested. If it didn't, the program would panic and print no plan.
-
-Only tested:
-- Reading the file: its words, numbers and units, which lines are a recipe's own and which are its
-  base's, and which ingredients, samples and recipes each line refers to. That includes leaving
-  controls out of `all`, and refusing a control that's misused.
-- Which plate each set goes on, that it stays whole, and that a file with a `plates` line is only
-  refused for room if it doesn't fit.
-- The order that samples and controls go in, and that every plate's steps say to cover the blanks
-  and put the reagents away before the first of them.
-- Where on the plate each well goes, the choice of mixes, the spare, and that a mix is finished
-  before it's used.
-- Whether a withdrawal gets fresh mixes or keeps the earlier plan, and which steps a kept plan has.
-- That a withdrawal gives no recipe more "no blank from mix" warnings than the earlier plan does.
-- That a recipe is only refused as unmeasurable if no single mix would help it, for recipes of up to
-  six ingredients, and that the message blames the right one. NOTES.md says how far the search goes.
-- Which tube each blank is filled from, and that a tube only goes without one if there are too few,
-  or if no tube of that mix could serve two wells.
-- The warnings, and printing.
-
-For those tests, a simulated technician follows the printed plans of generated surveys one stroke at
-a time, and checks all the rules above. If a survey is refused, the reason has to be true.
