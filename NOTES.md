@@ -46,6 +46,7 @@
   then the samples go in, one sample at a time, with the controls last. Both go by the order of
   their `sample` lines.
 - One transfer uses one pipette: the smallest of those that need the fewest strokes.
+- A plate map that's wider than 100 characters is cut between columns.
 
 ### Mixes
 - Unless a withdrawal keeps the earlier plan, a plate gets the mixes that it would if the file asked
